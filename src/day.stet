@@ -1,0 +1,56 @@
+// What the farmer says about a day: its lots, the equipment and the timing limits.
+import zone
+import ./units { Grams, Litres, Minute, Span }
+
+pub type Name = Text where is_name(it), "can't be blank or have control characters"
+
+fn is_name(text: Str) -> Bool {
+  not text.is_blank() and text.char_list().all(c => not c.is_unsafe_to_print())
+}
+
+pub data Lot { name: Name, variety: Name, grams: Grams, picked: Minute }
+
+// A fermentation tank or a drying bed.
+pub data Place { name: Name, grams: Grams }
+
+// The pulper or the washer. Each works on one batch at a time.
+pub data Machine { grams_per_hour: Grams, litres_per_tonne: WaterUse }
+pub type WaterUse = Int where 0 <= it <= 1_000_000
+
+pub data Supply { reservoir_litres: Litres, litres: Litres, spring_litres_per_hour: Litres }
+  where litres <= reservoir_litres, "has more litres than its reservoir holds"
+
+// `spare` is how long before `ferment_at_most` a new batch's washing is planned to end, so that a
+// small delay doesn't make its fermentation overlong.
+pub data Limits { pulp_within: Span, ferment_at_least: Span, ferment_at_most: Span, spare: Span }
+
+pub data Day {
+  opens: Minute,
+  utc_offset: UtcOffset,
+  limits: Limits,
+  water: Supply,
+  pulper: Machine,
+  washer: Machine,
+  tanks: List<Place>,
+  beds: List<Place>,
+  lots: List<Lot>,
+}
+
+pub type UtcOffset = Int where -1440 < it < 1440
+
+// A machine's time and water are both rounded up.
+pub fn Machine.minutes_for(self, grams: Int) -> Int { (grams * 60).ceil_div(@grams_per_hour) }
+
+pub fn Machine.litres_for(self, grams: Int) -> Int {
+  (grams * @litres_per_tonne).ceil_div(1_000_000)
+}
+
+pub fn Day.drying_grams(self) -> Int { @beds.sum(bed => bed.grams) }
+
+// The time by which all of a lot has to have been pulped.
+pub fn Day.pulp_by(self, lot: Size) -> Int { @lots[lot].picked + @limits.pulp_within }
+
+// Writes a time as the farm's clocks show it.
+pub fn Day.clock(self, minute: Int) -> Text {
+  zone.format("%b %d %H:%M", Moment.from_seconds((minute + @utc_offset) * 60))
+}
