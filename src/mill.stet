@@ -1,0 +1,145 @@
+// Where every gram of the day's coffee is. This is all of the worker's state, and it only changes
+// by the methods here.
+import ./day { Day }
+import ./units { Grams, Litres, Minute }
+import ./water { Reservoir }
+
+// Lots, tanks and batches are referred to by their positions in their lists.
+pub data Portion { lot: Size, grams: Grams }
+
+// What goes into a tank at one filling.
+pub data Load { tank: Size, portions: List<Portion> }
+
+pub fn Load.grams(self) -> Int { @portions.sum(portion => portion.grams) }
+
+pub fn Load.grams_of(self, lot: Size) -> Int {
+  @portions.sum(portion => if portion.lot == lot { portion.grams } else { 0 })
+}
+
+// A load whose pulping has been issued. It stays together from there to the beds.
+pub data Batch { load: Load, stage: Stage }
+
+// Fermentation runs from `pulped` to `washed`, which are the times that the crew confirmed.
+pub type Stage =
+  | pulping(issued: Minute)
+  | fermenting(pulped: Minute)
+  | washing(pulped: Minute, issued: Minute)
+  | spreading(pulped: Minute, washed: Minute)
+  | drying(pulped: Minute, washed: Minute, spread: Minute)
+
+pub fn Batch.is_in_tank(self) -> Bool { @stage is :pulping(_) | :fermenting(_) | :washing(_, _) }
+
+// The tasks that the crew is given, and the word that confirms each.
+pub table Work | confirmation: Str {
+  pulp         | "pulped"
+  wash         | "washed"
+  spread       | "spread"
+}
+
+pub data OpenTask { work: Work, issued: Minute }
+
+pub fn Batch.open_task(self) -> OpenTask? {
+  match @stage {
+    :pulping(issued) => OpenTask { work: :pulp, issued }
+    :washing(_, issued) => OpenTask { work: :wash, issued }
+    :spreading(_, washed) => OpenTask { work: :spread, issued: washed }
+    :fermenting(_) | :drying(_, _, _) => none
+  }
+}
+
+pub type Refusal = no_such_batch | not_awaited | before_issue | overfull
+
+pub type Mill {
+  pub readonly day: Day,
+  pub readonly now: Minute,
+  pub readonly reservoir: Reservoir,
+  pub readonly unpulped: List<Int>,  // For each lot, the grams that aren't in a batch.
+  pub readonly batches: List<Batch> = [],
+}
+
+pub fn Mill.new(take day: Day, now: Minute) -> Mill {
+  reservoir = Reservoir.new(day.water)
+  unpulped = day.lots.map(lot => Int(lot.grams))
+  Mill { day, now, reservoir, unpulped }
+}
+
+// The mill's time stands still while a clock that was set back catches up.
+pub fn Mill.advance_to(edit self, time: Minute) {
+  if time <= @now { return }
+  @reservoir.fill_for(time - @now)
+  @now = time
+}
+
+pub fn Mill.set_water(edit self, litres: Litres) {
+  if litres > @reservoir.capacity { fail Refusal.overfull }
+  @reservoir.drops = litres * water.drops_per_litre
+}
+
+pub fn Mill.set_spring(edit self, litres_per_hour: Litres) { @reservoir.spring = litres_per_hour }
+
+// A batch holds its drying space from the moment that its pulping is issued.
+pub fn Mill.free_drying_grams(self) -> Int {
+  @day.drying_grams() - @batches.sum(batch => batch.load.grams())
+}
+
+pub fn Mill.is_busy_with(self, work: Work) -> Bool {
+  @batches.any(batch => batch.open_task()?.work == work)
+}
+
+pub fn Mill.is_tank_free(self, tank: Size) -> Bool {
+  @batches.all(batch => not (batch.is_in_tank() and batch.load.tank == tank))
+}
+
+pub fn Mill.can_take(self, load: Load) -> Bool {
+  load.tank < @day.tanks.size
+    and @is_tank_free(load.tank)
+    and is_one_variety(@day, load)
+    and 0 < load.grams() <= @day.tanks[load.tank].grams
+    and load.grams() <= @free_drying_grams()
+    and every lot, grams in @unpulped { load.grams_of(lot) <= grams }
+}
+
+fn is_one_variety(day: Day, load: Load) -> Bool {
+  load.portions.all(portion => portion.lot < day.lots.size) and load.portions.all(portion => {
+    day.lots[portion.lot].variety == day.lots[load.portions[0].lot].variety
+  })
+}
+
+pub fn Mill.start_pulping(edit self, take load: Load) {
+  require @can_take(load), not @is_busy_with(:pulp)
+
+  @unpulped = List.filled_by(@unpulped.size, lot => @unpulped[lot] - load.grams_of(lot))
+  @batches.push(Batch { load, stage: :pulping(@now) })
+}
+
+pub fn Mill.start_washing(edit self, batch: Size) {
+  require not @is_busy_with(:wash)
+
+  :fermenting(pulped) = @batches[batch].stage else panic("only a fermenting batch is washed")
+  if @now < pulped + @day.limits.ferment_at_least { panic("a batch isn't washed early") }
+  @batches[batch].stage = :washing(pulped, @now)
+}
+
+// Notes that the crew finished a task at the time `at`.
+pub fn Mill.confirm(edit self, batch: Size, work: Work, at: Minute) {
+  require at <= @now
+
+  if batch >= @batches.size { fail Refusal.no_such_batch }
+  task = @batches[batch].open_task() else fail Refusal.not_awaited
+  if task.work != work { fail Refusal.not_awaited }
+  if at < task.issued { fail Refusal.before_issue }
+
+  grams = @batches[batch].load.grams()
+  match @batches[batch].stage {
+    :pulping(_) => {
+      @reservoir.draw(@day.pulper.litres_for(grams))
+      @batches[batch].stage = :fermenting(at)
+    }
+    :washing(pulped, _) => {
+      @reservoir.draw(@day.washer.litres_for(grams))
+      @batches[batch].stage = :spreading(pulped, at)
+    }
+    :spreading(pulped, washed) => @batches[batch].stage = :drying(pulped, washed, at)
+    :fermenting(_) | :drying(_, _, _) => panic("these stages have no open task")
+  }
+}

@@ -1,0 +1,82 @@
+import ./samples { example_day }
+
+const ridge = 0
+const creek = 1
+const gate = 2
+const hollow = 3
+
+fn opened() -> Mill {
+  day = example_day()
+  Mill.new(day, day.opens)
+}
+
+fn load_of(tank: Size, portions: [(Size, Grams)]) -> Load {
+  Load { tank, portions: portions.map(((lot, grams)) => Portion { lot, grams }) }
+}
+
+fn Mill.pulp(edit self, load: Load) {
+  @start_pulping(load)
+  @confirm(@batches.size - 1, :pulp, @now)
+}
+
+test "a batch goes from the pulper to the beds, and takes its water on the way" {
+  var mill = opened()
+  start = mill.now
+  mill.start_pulping(load_of(0, [(ridge, 400_000)]))
+  expect mill.unpulped[ridge] == 262_500 and mill.free_drying_grams() == 650_000
+
+  mill.advance_to(start + 40)
+  mill.confirm(0, :pulp, mill.now)
+  expect mill.reservoir.litres() == 1500 + 80 - 400
+
+  mill.advance_to(start + 1000)
+  mill.start_washing(0)
+  expect not mill.is_tank_free(0)
+  mill.advance_to(start + 1030)
+  mill.confirm(0, :wash, mill.now)
+  expect mill.is_tank_free(0) and mill.reservoir.litres() == 2000 - 800
+
+  mill.confirm(0, :spread, mill.now)
+  expect mill.batches[0].stage == :drying(start + 40, start + 1030, start + 1030)
+}
+
+test "a tank takes one variety, up to its size, and only when it's empty" {
+  var mill = opened()
+  expect mill.can_take(load_of(0, [(ridge, 310_000), (gate, 90_000)]))
+  expect not mill.can_take(load_of(0, [(ridge, 310_001), (gate, 90_000)]))
+  expect not mill.can_take(load_of(0, [(ridge, 1), (creek, 1)]))
+  expect not mill.can_take(load_of(3, [(ridge, 1)])) and not mill.can_take(load_of(0, []))
+
+  mill.pulp(load_of(0, [(ridge, 1)]))
+  expect not mill.can_take(load_of(0, [(gate, 1)]))
+}
+
+test "a load can't have more of a lot than is left, or need more drying space" {
+  var mill = opened()
+  expect not mill.can_take(load_of(0, [(gate, 90_000), (gate, 1)]))
+
+  mill.pulp(load_of(0, [(ridge, 400_000)]))
+  mill.pulp(load_of(1, [(ridge, 262_500), (gate, 90_000)]))
+  var cramped = copy mill
+  cramped.day.beds[1].grams = 352_500
+  expect cramped.can_take(load_of(2, [(hollow, 200_000)]))
+  expect not cramped.can_take(load_of(2, [(hollow, 200_001)]))
+}
+
+test "a confirmation has to match an open task" {
+  var mill = opened()
+  expect mill.confirm(0, :pulp, mill.now) fails :no_such_batch
+  mill.start_pulping(load_of(0, [(ridge, 400_000)]))
+  expect mill.confirm(0, :wash, mill.now) fails :not_awaited
+  expect mill.confirm(0, :pulp, mill.now - 1) fails :before_issue
+
+  mill.confirm(0, :pulp, mill.now)
+  expect mill.confirm(0, :pulp, mill.now) fails :not_awaited
+  expect mill.reservoir.litres() == 1100
+}
+
+test "a clock that goes back changes nothing" {
+  var mill = opened()
+  mill.advance_to(mill.now - 60)
+  expect mill == opened()
+}
