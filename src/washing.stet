@@ -1,0 +1,90 @@
+// Gives each batch that's waiting in a tank its turn at the washer.
+import ./mill { Mill }
+import ./timetable { Slot, Timetable, expected_end }
+import ./units { minutes_per_day }
+
+// Water that's further off than this, after a batch's limit, counts as never coming.
+const horizon = 30 * minutes_per_day
+
+// `limit` is when the batch's fermentation becomes overlong. It has no slot if no water is in
+// sight.
+pub data Turn { batch: Size, limit: Int, slot: Slot? }
+
+pub fn Turn.minutes_over(self) -> Int? { max((try @slot).end - @limit, 0) }
+
+pub data Rota {
+  turns: List<Turn> = [],
+  timetable: Timetable,
+  // Whether some batch has no turn, or waits for water until it's overlong.
+  is_short_of_water: Bool = false,
+}
+
+data Waiting { batch: Size, grams: Int, ready: Int, limit: Int }
+
+// Batches are washed oldest first. But one that will be overlong anyway gives way to those that
+// can still be saved, if that does less harm in all.
+pub fn rota(mill: Mill) -> Rota {
+  queue = waiting_batches(mill)
+  oldest_first = book_all(mill, queue, late_ones_last: false)
+  if oldest_first.harm() == (0, 0) { return oldest_first }
+
+  savable_first = book_all(mill, queue, late_ones_last: true)
+  if savable_first.harm() < oldest_first.harm() { savable_first } else { oldest_first }
+}
+
+// The number of batches without a turn, and then the others' overlong minutes.
+fn Rota.harm(self) -> (Int, Int) {
+  (@turns.count(turn => turn.slot is none), @turns.filter_map(turn => turn.minutes_over()).sum())
+}
+
+fn waiting_batches(mill: Mill) -> List<Waiting> {
+  limits = mill.day.limits
+  var queue = List<Waiting>()
+  for index, batch in mill.batches {
+    grams = batch.load.grams()
+    pulped: Int = match batch.stage {
+      :pulping(issued) => expected_end(mill.day.pulper, grams, issued, mill.now)
+      :fermenting(since) => since
+      :washing(_, _) | :spreading(_, _) | :drying(_, _, _) => continue
+    }
+
+    ready = max(pulped + limits.ferment_at_least, mill.now)
+    queue.push(Waiting { batch: index, grams, ready, limit: pulped + limits.ferment_at_most })
+  }
+
+  queue  // There's one pulper, so the batches are already oldest first.
+}
+
+fn book_all(mill: Mill, queue: [Waiting], late_ones_last: Bool) -> Rota {
+  var booked = Rota { timetable: Timetable.new(mill) }, put_off = List<Waiting>()
+  for waiting in queue {
+    turn = booked.first_turn(waiting)
+    if late_ones_last and turn.minutes_over() != 0 {
+      put_off.push(waiting)
+    } else {
+      booked.add(waiting, turn)
+    }
+  }
+
+  for waiting in put_off { booked.add(waiting, booked.first_turn(waiting)) }
+  booked.turns.sort_by(turn => turn.batch)
+  booked
+}
+
+fn Rota.first_turn(self, waiting: Waiting) -> Turn {
+  until = max(waiting.limit, waiting.ready) + horizon
+  slot = @timetable.find(:washer, waiting.grams, waiting.ready, until)
+  Turn { batch: waiting.batch, limit: waiting.limit, slot }
+}
+
+fn Rota.add(edit self, waiting: Waiting, turn: Turn) {
+  @turns.push(turn)
+  slot = turn.slot else {
+    @is_short_of_water = true
+    return
+  }
+
+  waits_for_water = slot.start > @timetable.first_gap(:washer, waiting.grams, waiting.ready)
+  if waits_for_water and slot.end > turn.limit { @is_short_of_water = true }
+  @timetable.book(:washer, waiting.grams, slot)
+}
