@@ -1,9 +1,20 @@
 // Days that the tests share.
-import ./day { Day }
+import ./day { Day, Lot }
 import ./day_file
+import ./units { Grams }
 
 pub const example_file: [u8] = embed "../examples/day.json"
 
 pub fn example_day() -> Day {
   day_file.parse(example_file) catch e { panic("{e.reason}") }
+}
+
+// The example's mill, with other lots. It opens at minute 0, when they have all just been picked.
+pub fn day_with(lots: [(Str, Grams)]) -> Day {
+  var day = Day { ..example_day(), opens: 0, utc_offset: 0, lots: [] }
+  for index, (variety, grams) in lots {
+    day.lots.push(Lot { name: "L{index + 1}", variety, grams, picked: 0 })
+  }
+
+  day
 }

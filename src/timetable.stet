@@ -31,6 +31,14 @@ pub fn Timetable.new(mill: Mill) -> Timetable {
   timetable
 }
 
+// Returns the same bookings, but any that are added take no water.
+pub fn Timetable.needing_no_water(self) -> Timetable {
+  var dry = self
+  dry.pulper.machine.litres_per_tonne = 0
+  dry.washer.machine.litres_per_tonne = 0
+  dry
+}
+
 // When a task that's under way is expected to end. An overdue one may end at any minute.
 pub fn expected_end(machine: Machine, grams: Int, issued: Int, now: Int) -> Int {
   due = issued + machine.minutes_for(grams)

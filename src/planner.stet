@@ -1,0 +1,176 @@
+// Plans the rest of the day. Coffee that's already in a tank is served first, and a lot is admitted
+// only if all that's left of it can be pulped, washed in time and dried with what remains.
+import ./day { Day }
+import ./mill { Load, Mill, Portion }
+import ./timetable { Slot, Timetable }
+import ./units { Grams }
+import ./washing { Turn }
+
+// A load that hasn't been issued yet, and its times at the two machines.
+pub data Run { load: Load, pulp: Slot, wash: Slot }
+
+pub table Hold | reason: Str {
+  drying_space | "not enough drying space"
+  water        | "not enough water"
+  equipment    | "no tank or machine free in time"
+  too_late     | "past the limit for pulping"
+}
+
+pub data Plan {
+  turns: List<Turn>,
+  runs: List<Run>,     // These are in the order that they're pulped.
+  holds: List<Hold?>,  // For each lot, why what's left of it isn't in the runs.
+}
+
+// A plan in the making.
+data Draft {
+  timetable: Timetable,
+  tanks_free_at: List<Int>,
+  drying_grams: Int,
+  largest_batch: Int,
+  unplanned: List<Int>,
+  runs: List<Run> = [],
+}
+
+pub fn plan(mill: Mill) -> Plan {
+  rota = washing.rota(mill)
+  var draft = Draft {
+    timetable: rota.timetable,
+    tanks_free_at: tanks_free_at(mill, rota.turns),
+    drying_grams: mill.free_drying_grams(),
+    largest_batch: largest_batch(mill.day),
+    unplanned: mill.unpulped,
+  }
+
+  var holds = List<Hold?>.filled(mill.unpulped.size, none)
+  for lot in lots_in_order(mill) {
+    if draft.unplanned[lot] == 0 { continue }
+    holds[lot] = if mill.now >= mill.day.pulp_by(lot) {
+      :too_late
+    } else if draft.unplanned[lot] > draft.drying_grams {
+      :drying_space
+    } else if rota.is_short_of_water {
+      :water
+    } else if draft.with_lot(mill, lot) is some(admitted) {
+      draft = admitted
+      none
+    } else if draft.needing_no_water(mill.day).with_lot(mill, lot) is not none {
+      :water
+    } else {
+      :equipment
+    }
+  }
+
+  Plan { turns: rota.turns, runs: draft.runs, holds }
+}
+
+// Lots that have been begun come first, and then those that were picked first.
+fn lots_in_order(mill: Mill) -> List<Size> {
+  lots = mill.day.lots
+  List
+    .filled_by(lots.size, lot => Size(lot))
+    .sorted_by(lot => (mill.unpulped[lot] == lots[lot].grams, lots[lot].picked))
+}
+
+fn tanks_free_at(mill: Mill, turns: [Turn]) -> List<Int> {
+  var free_at = List.filled(mill.day.tanks.size, Int(mill.now))
+  for batch in mill.batches {
+    if batch.stage is :washing(_, issued) {
+      end = timetable.expected_end(mill.day.washer, batch.load.grams(), issued, mill.now)
+      free_at[batch.load.tank] = end
+    }
+  }
+
+  for turn in turns {
+    free_at[mill.batches[turn.batch].load.tank] = turn.slot?.end else Int.max_value()
+  }
+
+  free_at
+}
+
+// However large its tank, a batch has to be washed between the two limits on fermentation, and
+// neither machine can take more water at a time than the reservoir holds.
+fn largest_batch(day: Day) -> Int {
+  window = day.limits.ferment_at_most - day.limits.spare - day.limits.ferment_at_least
+  washable = window * day.washer.grams_per_hour / 60
+  thirstiest = max(day.pulper.litres_per_tonne, day.washer.litres_per_tonne)
+  if thirstiest == 0 { return washable }
+  min(washable, day.water.reservoir_litres * 1_000_000 / thirstiest)
+}
+
+// If a lot fits in this draft and not in the real one, water is what it lacks.
+fn Draft.needing_no_water(self, day: Day) -> Draft {
+  var dry = day
+  dry.pulper.litres_per_tonne = 0
+  dry.washer.litres_per_tonne = 0
+  Draft { ..self, timetable: @timetable.needing_no_water(), largest_batch: largest_batch(dry) }
+}
+
+// Divides what's left of a lot among tanks, or returns none if any part of it can't be booked.
+fn Draft.with_lot(self, mill: Mill, lot: Size) -> Draft? {
+  var draft = copy self
+  while draft.unplanned[lot] > 0 { draft.book(try draft.next_run(mill, lot)) }
+  draft
+}
+
+// Finds the earliest run for the lot's next portion. The best tank depends on which are empty, so
+// it's chosen afresh each time that another is washed out.
+fn Draft.next_run(self, mill: Mill, lot: Size) -> Run? {
+  day = mill.day
+  var from = max(max(mill.now, day.opens), Int(day.lots[lot].picked))
+  if @timetable.booked_until(:pulper) is some(end) { from = max(from, end) }
+  while from < day.pulp_by(lot) {
+    next_emptied = @tanks_free_at.filter(time => time > from).min() else day.pulp_by(lot)
+    if @best_load(day, lot, from) is some(load) {
+      if @first_run(day, load, from, next_emptied) is some(run) { return run }
+    }
+
+    from = next_emptied
+  }
+
+  none
+}
+
+// Of the tanks that are empty at `time`, picks the one that takes the most of the lot, and of those
+// the smallest.
+fn Draft.best_load(self, day: Day, lot: Size, time: Int) -> Load? {
+  wanted = min(@unplanned[lot], @largest_batch)
+  tank = try List
+    .filled_by(day.tanks.size, index => Size(index))
+    .filter(index => @tanks_free_at[index] <= time)
+    .min_by(index => (-min(day.tanks[index].grams, wanted), day.tanks[index].grams))
+  grams = try Grams.of(min(day.tanks[tank].grams, wanted))
+  Load { tank, portions: [Portion { lot, grams }] }
+}
+
+// Finds the first times for a load whose pulping starts in `from..before`. Its pulping is put off
+// for as long as its washing would come too late.
+fn Draft.first_run(self, day: Day, load: Load, from: Int, before: Int) -> Run? {
+  grams = load.grams()
+  pulp_by = try load.portions.map(portion => day.pulp_by(portion.lot)).min()
+  longest = day.limits.ferment_at_most - day.limits.spare
+  var start = from
+  while start < before {
+    pulp = try @timetable.find(:pulper, grams, start, pulp_by)
+    if pulp.start >= before { break }
+
+    var trial = copy @timetable
+    trial.book(:pulper, grams, pulp)
+    wash = try trial.find(:washer, grams, pulp.end + day.limits.ferment_at_least, pulp_by + longest)
+    minutes_over = wash.end - pulp.end - longest
+    if minutes_over <= 0 { return Run { load, pulp, wash } }
+    start = pulp.start + minutes_over
+  }
+
+  none
+}
+
+fn Draft.book(edit self, take run: Run) {
+  grams = run.load.grams()
+  @timetable.book(:pulper, grams, run.pulp)
+  @timetable.book(:washer, grams, run.wash)
+  @tanks_free_at[run.load.tank] = run.wash.end
+  @drying_grams -= grams
+  for portion in run.load.portions { @unplanned[portion.lot] -= portion.grams }
+  @runs.push(run)
+}

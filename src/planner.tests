@@ -1,0 +1,86 @@
+import ./samples { day_with }
+
+fn first_plan(day: Day) -> Plan { plan(Mill.new(day, 0)) }
+
+// Each run's tank and weight.
+fn Plan.fillings(self) -> List<(Int, Int)> {
+  @runs.map(run => (Int(run.load.tank), run.load.grams()))
+}
+
+test "a large lot is divided among tanks, and its last portion takes the smallest that will do" {
+  planned = first_plan(day_with([("a", 600_001)]))
+  expect planned.fillings() == [(0, 400_000), (2, 200_001)] and planned.holds == [none]
+  expect planned.runs.map(run => run.pulp)
+    == [Slot { start: 0, end: 40 }, Slot { start: 40, end: 61 }]
+  expect planned.runs.map(run => run.wash)
+    == [Slot { start: 1000, end: 1030 }, Slot { start: 1030, end: 1046 }]
+}
+
+test "a lot that can't all be dried isn't begun, and a smaller one goes ahead" {
+  planned = first_plan(day_with([("a", 1_050_001), ("b", 1000)]))
+  expect planned.holds == [:drying_space, none] and planned.fillings() == [(2, 1000)]
+}
+
+test "a lot is admitted with exactly the water for pulping and washing, and not with less" {
+  var day = day_with([("a", 500_000)])
+  day.water.spring_litres_per_hour = 0
+  expect first_plan(day).holds == [none]
+
+  day.water.litres = 1499
+  expect first_plan(day).holds == [:water] and first_plan(day).runs.is_empty()
+}
+
+test "pulping is put off until the spring can supply the washing in time" {
+  var day = day_with([("a", 400_000)])
+  day.water.litres = 500
+  day.water.spring_litres_per_hour = 30
+  [run] = first_plan(day).runs else panic("there's one run")
+  expect run.wash == Slot { start: 1400, end: 1430 } and run.pulp == Slot { start: 220, end: 260 }
+}
+
+test "a lot is held when the tanks run out, or the pulper can't finish it in time" {
+  expect first_plan(day_with([("a", 1), ("b", 1), ("c", 1), ("d", 1)])).holds
+    == [none, none, none, :equipment]
+
+  var day = day_with([("a", 400_000)])
+  day.limits.pulp_within = 40
+  expect first_plan(day).holds == [none]
+  day.limits.pulp_within = 39
+  expect first_plan(day).holds == [:equipment]
+  expect plan(Mill.new(day, 39)).holds == [:too_late]
+}
+
+test "a tank is used again once it has been washed out" {
+  var day = day_with([("a", 400_000), ("b", 100_000)])
+  day.tanks.truncate(1)
+  day.limits.pulp_within = 1440
+  expect first_plan(day).runs.map(run => run.pulp.start) == [0, 1030]
+}
+
+test "a batch is no larger than the reservoir can wash" {
+  var day = day_with([("a", 400_000)])
+  day.water.reservoir_litres = 1500
+  day.washer.litres_per_tonne = 5000
+  expect first_plan(day).fillings() == [(0, 300_000), (2, 100_000)]
+}
+
+test "lots go in the order that they were picked, and none before it's picked" {
+  var day = day_with([("a", 1000), ("b", 1000)])
+  day.lots[0].picked = 100
+  expect first_plan(day).runs.map(run => (run.load.portions[0].lot, run.pulp.start))
+    == [(1, 0), (0, 100)]
+}
+
+test "nothing more is admitted while coffee in a tank is short of water" {
+  var mill = Mill.new(day_with([("a", 400_000), ("b", 1000)]), 0)
+  mill.start_pulping(plan(mill).runs[0].load)
+  mill.set_spring(0)
+  mill.set_water(1199)
+  expect plan(mill).holds == [none, :water] and plan(mill).runs.is_empty()
+}
+
+test "a day with no lots, tanks or beds has an empty plan" {
+  expect first_plan(day_with([])) == Plan { turns: [], runs: [], holds: [] }
+  expect first_plan(Day { ..day_with([("a", 1)]), tanks: [] }).holds == [:equipment]
+  expect first_plan(Day { ..day_with([("a", 1)]), beds: [] }).holds == [:drying_space]
+}
