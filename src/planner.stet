@@ -61,6 +61,11 @@ pub fn plan(mill: Mill) -> Plan {
     }
   }
 
+  // A lot that was held may since have found room in another's tank.
+  for lot, grams in draft.unplanned {
+    if grams == 0 { holds[lot] = none }
+  }
+
   Plan { turns: rota.turns, runs: draft.runs, holds }
 }
 
@@ -109,8 +114,32 @@ fn Draft.needing_no_water(self, day: Day) -> Draft {
 // Divides what's left of a lot among tanks, or returns none if any part of it can't be booked.
 fn Draft.with_lot(self, mill: Mill, lot: Size) -> Draft? {
   var draft = copy self
-  while draft.unplanned[lot] > 0 { draft.book(try draft.next_run(mill, lot)) }
+  while draft.unplanned[lot] > 0 {
+    run = try draft.next_run(mill, lot)
+    is_last = run.load.grams() == draft.unplanned[lot]
+    draft.book(if is_last { draft.topped_up(mill, lot, run) } else { run })
+  }
+
   draft
+}
+
+// Fills the room that a lot's last portion leaves with other lots of its variety. Each has to fit
+// whole, and mustn't put off the pulping.
+fn Draft.topped_up(self, mill: Mill, host: Size, take run: Run) -> Run {
+  day = mill.day
+  room = min(min(day.tanks[run.load.tank].grams, @largest_batch), @drying_grams)
+  start = run.pulp.start
+  for lot in lots_in_order(mill) {
+    if lot == host or day.lots[lot].variety != day.lots[host].variety { continue }
+    grams = Grams.of(@unplanned[lot]) else continue
+    if day.lots[lot].picked > start or run.load.grams() + grams > room { continue }
+
+    var load = copy run.load
+    load.portions.push(Portion { lot, grams })
+    if @first_run(day, load, start, start + 1) is some(fuller) { run = fuller }
+  }
+
+  run
 }
 
 // Finds the earliest run for the lot's next portion. The best tank depends on which are empty, so

@@ -84,3 +84,36 @@ test "a day with no lots, tanks or beds has an empty plan" {
   expect first_plan(Day { ..day_with([("a", 1)]), tanks: [] }).holds == [:equipment]
   expect first_plan(Day { ..day_with([("a", 1)]), beds: [] }).holds == [:drying_space]
 }
+
+fn Plan.lots_by_run(self) -> List<List<Size>> {
+  @runs.map(run => run.load.portions.map(portion => portion.lot))
+}
+
+test "small lots share a tank with their own variety, and with no other" {
+  planned = first_plan(day_with([("a", 100_000), ("b", 1), ("a", 150_000), ("a", 1), ("A", 1)]))
+  expect planned.lots_by_run() == [[0, 2], [1], [3]]
+  expect planned.holds == [none, none, none, none, :equipment]
+}
+
+test "a lot joins the last portion of a divided one" {
+  expect first_plan(day_with([("a", 500_000), ("a", 50_000)])).lots_by_run() == [[0], [0, 1]]
+}
+
+test "sharing a tank doesn't get a lot past the need for water or drying space" {
+  var day = day_with([("a", 100_000), ("a", 100_000)])
+  day.water.spring_litres_per_hour = 0
+  day.water.litres = 599
+  expect first_plan(day).holds == [none, :water]
+
+  day.water.litres = 600
+  expect first_plan(day).lots_by_run() == [[0, 1]]
+  day.beds.truncate(1)
+  day.beds[0].grams = 199_999
+  expect first_plan(day).holds == [none, :drying_space]
+}
+
+test "a tank isn't kept waiting for a lot that hasn't been picked" {
+  var day = day_with([("a", 1000), ("a", 1000)])
+  day.lots[1].picked = 1
+  expect first_plan(day).lots_by_run() == [[0], [1]]
+}
