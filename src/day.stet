@@ -54,3 +54,18 @@ pub fn Day.pulp_by(self, lot: Size) -> Int { @lots[lot].picked + @limits.pulp_wi
 pub fn Day.clock(self, minute: Int) -> Text {
   zone.format("%b %d %H:%M", Moment.from_seconds((minute + @utc_offset) * 60))
 }
+
+// The beds are filled in order. Returns the grams that each gets of a batch, when `taken` grams
+// have been given out before it.
+pub fn Day.bed_shares(self, taken: Size, grams: Size) -> List<Int> {
+  var shares = List<Int>(), to_skip: Int = taken, left: Int = grams
+  for bed in @beds {
+    skipped = min(to_skip, bed.grams)
+    share = min(left, bed.grams - skipped)
+    shares.push(share)
+    to_skip -= skipped
+    left -= share
+  }
+
+  shares
+}

@@ -4,7 +4,9 @@ import io
 import system
 import ./day { Day }
 import ./day_file
-import ./units
+import ./mill { Mill }
+import ./planner
+import ./wording
 
 // Moves a day's coffee lots through pulping, fermentation and washing.
 type Command =
@@ -21,8 +23,10 @@ fn read_day(file: cli.File) -> Day {
 
 fn carry_out(command: Command) -> u8 {
   match command {
-    :plan(file) => for lot in read_day(file).lots {
-      Console.print("{lot.name}: {units.weight(lot.grams)} of {lot.variety}")
+    :plan(file) => {
+      day = read_day(file)
+      mill = Mill.new(day, day.opens)
+      Console.print(wording.overview(mill, planner.plan(mill)).trim_end())
     }
   }
 

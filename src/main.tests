@@ -7,8 +7,17 @@ fn with_tool(scene: fn()) {
 }
 
 test "plan shows the day" with scenarios {
+  stdout = """
+    Plan at Jan 06 14:00, with 1500 L of water and a spring of 120 L an hour:
+    Batch  Tank  Pulp          Wash          Coffee
+    -      T1    Jan 06 14:00  Jan 07 06:40  400 kg of Ridge (Caturra)
+    -      T2    Jan 06 14:40  Jan 07 07:16  262.5 kg of Ridge + 90 kg of Gate (Caturra)
+    -      T3    Jan 06 15:16  Jan 07 07:43  180.25 kg of Creek (Geisha)
+    Holding 300 kg of Hollow: not enough drying space.
+
+    """
   with_tool(() => {
-    expect run_command("plan day.json").stdout.contains("Ridge: 662.5 kg")
+    expect run_command("plan day.json") == CommandResult { stdout }
   })
 }
 

@@ -1,0 +1,65 @@
+// How loads, turns and plans are put to the crew. Batches are numbered from 1.
+import unicode
+import ./mill { Load, Mill }
+import ./planner { Hold, Plan }
+import ./units { length, weight }
+import ./washing { Turn }
+
+// As in "262.5 kg of Ridge + 90 kg of Gate (Caturra)".
+pub fn contents(mill: Mill, load: Load) -> Text {
+  lots = mill.day.lots
+  parts = load.portions.map(portion => "{weight(portion.grams)} of {lots[portion.lot].name}")
+  "{parts.join(" + ")} ({lots[load.portions[0].lot].variety})"
+}
+
+// As in "Patio (200 kg), Roof (152.5 kg)".
+pub fn beds(mill: Mill, batch: Size) -> Text {
+  taken = mill.batches[..batch].sum(earlier => earlier.load.grams())
+  var parts = List<Text>()
+  for bed, grams in mill.day.bed_shares(taken, mill.batches[batch].load.grams()) {
+    if grams > 0 { parts.push("{mill.day.beds[bed].name} ({weight(grams)})") }
+  }
+
+  parts.join(", ")
+}
+
+pub fn turn(mill: Mill, planned: Turn) -> Text {
+  slot = planned.slot else return "no water in sight"
+  start = mill.day.clock(slot.start)
+  if slot.end <= planned.limit { return start }
+  "{start}, overlong by {length(slot.end - planned.limit)}"
+}
+
+pub fn hold(mill: Mill, lot: Size, why: Hold) -> Text {
+  verb = if mill.now < mill.day.pulp_by(lot) { "Holding" } else { "Leaving" }
+  "{verb} {weight(mill.unpulped[lot])} of {mill.day.lots[lot].name}: {why.reason}."
+}
+
+// Shows what's in the tanks, what's still to go in, and what's being held.
+pub fn overview(mill: Mill, plan: Plan) -> Text {
+  day = mill.day
+  var rows: List<List<Text>> = [["Batch", "Tank", "Pulp", "Wash", "Coffee"]]
+  for index, batch in mill.batches {
+    if not batch.is_in_tank() { continue }
+    pulp = if batch.stage is :pulping(_) { "under way" } else { "done" }
+    planned = plan.turns.first_where(each => each.batch == index)
+    wash: Text = if planned is some(found) { turn(mill, found) } else { "under way" }
+    tank = day.tanks[batch.load.tank].name
+    rows.push(["{index + 1}", tank, pulp, wash, contents(mill, batch.load)])
+  }
+
+  // A load gets its number when its pulping is issued, since the plan may change until then.
+  for run in plan.runs {
+    (pulp, wash) = (day.clock(run.pulp.start), day.clock(run.wash.start))
+    rows.push(["-", day.tanks[run.load.tank].name, pulp, wash, contents(mill, run.load)])
+  }
+
+  var text = "Plan at {day.clock(mill.now)}, with {mill.reservoir.litres()} L of water "
+  text += "and a spring of {mill.reservoir.spring} L an hour:\n"
+  if rows.size > 1 { text += unicode.format_table(rows, []) }
+  for lot, held in plan.holds {
+    if held is some(why) { text += "{hold(mill, lot, why)}\n" }
+  }
+
+  text
+}
