@@ -1,6 +1,7 @@
 // What the farmer says about a day: its lots, the equipment and the timing limits.
+import time
 import zone
-import ./units { Grams, Litres, Minute, Span }
+import ./units { Grams, Litres, Minute, Span, minutes_per_day }
 
 pub type Name = Text where is_name(it), "can't be blank or have control characters"
 
@@ -53,6 +54,11 @@ pub fn Day.pulp_by(self, lot: Size) -> Int { @lots[lot].picked + @limits.pulp_wi
 // Writes a time as the farm's clocks show it.
 pub fn Day.clock(self, minute: Int) -> Text {
   zone.format("%b %d %H:%M", Moment.from_seconds((minute + @utc_offset) * 60))
+}
+
+// How long before `now` the farm's clocks last showed this time.
+pub fn Day.minutes_since(self, shown: time.TimeOfDay, now: Minute) -> Int {
+  (now + @utc_offset - shown.hour * 60 - shown.minute).floor_mod(minutes_per_day)
 }
 
 // The beds are filled in order. Returns the grams that each gets of a batch, when `taken` grams

@@ -47,7 +47,12 @@ pub fn Batch.open_task(self) -> OpenTask? {
   }
 }
 
-pub type Refusal = no_such_batch | not_awaited | before_issue | overfull
+pub table Refusal | reason: Str {
+  no_such_batch   | "there's no such batch"
+  not_awaited     | "that batch has no such task open"
+  before_issue    | "that's before the task was issued"
+  overfull        | "that's more than the reservoir holds"
+}
 
 pub type Mill {
   pub readonly day: Day,

@@ -1,6 +1,6 @@
 // How loads, turns and plans are put to the crew. Batches are numbered from 1.
 import unicode
-import ./mill { Load, Mill }
+import ./mill { Load, Mill, Work }
 import ./planner { Hold, Plan }
 import ./units { length, weight }
 import ./washing { Turn }
@@ -21,6 +21,18 @@ pub fn beds(mill: Mill, batch: Size) -> Text {
   }
 
   parts.join(", ")
+}
+
+pub fn task(mill: Mill, batch: Size, work: Work) -> Text {
+  load = mill.batches[batch].load
+  (coffee, tank) = (contents(mill, load), mill.day.tanks[load.tank].name)
+  order = match work {
+    :pulp => "{coffee} into {tank}, using {mill.day.pulper.litres_for(load.grams())} L"
+    :wash => "{coffee} in {tank}, using {mill.day.washer.litres_for(load.grams())} L"
+    :spread => "{coffee} on {beds(mill, batch)}"
+  }
+
+  "{work.name.upper_ascii()} {order}. Then type: {work.confirmation} {batch + 1}"
 }
 
 pub fn turn(mill: Mill, planned: Turn) -> Text {

@@ -1,0 +1,89 @@
+// Decides what to tell the crew as time passes and their reports come in. It uses no ports, so the
+// same rules serve a real day and a rehearsal.
+import time
+import ./admission
+import ./day { Day }
+import ./mill { Mill, Refusal, Work }
+import ./planner
+import ./reports { Report }
+import ./units { Minute }
+import ./washing
+import ./wording
+
+pub type Worker { pub readonly mill: Mill }
+
+pub fn Worker.new(take day: Day, now: Minute) -> Worker { Worker { mill: Mill.new(day, now) } }
+
+// Whether all that was pulped is on the beds, and nothing more can be pulped.
+pub fn Worker.is_finished(self) -> Bool {
+  @mill.batches.all(batch => batch.stage is :drying(_, _, _))
+    and every lot, grams in @mill.unpulped { grams == 0 or @mill.now >= @mill.day.pulp_by(lot) }
+}
+
+// Moves on to `time`, takes in a line if the crew typed one, and issues the tasks that are due.
+// Returns what to tell the crew, which is never empty if anything but the time has changed.
+pub fn Worker.step(edit self, time: Minute, line: Str? = none) -> Text {
+  var said = ""
+  @mill.advance_to(time)
+  if line is some(typed) and not typed.is_blank() { @hear(typed, edit said) }
+  @issue_tasks(edit said)
+  said
+}
+
+fn Worker.say(self, edit said: Text, message: Str) {
+  said += "[{@mill.day.clock(@mill.now)}] {message}\n"
+}
+
+fn Worker.hear(edit self, line: Str, edit said: Text) {
+  report = reports.parse(line) else return @say(edit said, "Not understood. {reports.help}")
+  @apply(report, edit said) catch refusal { @say(edit said, "Refused: {refusal.reason}.") }
+}
+
+fn Worker.apply(edit self, report: Report, edit said: Text) {
+  match report {
+    :done(work, batch, clock) => @confirm(work, batch, clock, edit said)
+    :water(litres) => {
+      @mill.set_water(litres)
+      @say(edit said, "The reservoir has {litres} L.")
+    }
+    :spring(litres) => {
+      @mill.set_spring(litres)
+      @say(edit said, "The spring gives {litres} L an hour.")
+    }
+    :plan => said += wording.overview(@mill, planner.plan(@mill))
+  }
+}
+
+fn Worker.confirm(edit self, work: Work, batch: Size, clock: time.TimeOfDay?, edit said: Text) {
+  ago = if clock is some(shown) { @mill.day.minutes_since(shown, @mill.now) } else { 0 }
+  at = Minute.of(@mill.now - ago) else fail Refusal.before_issue
+  @mill.confirm(batch, work, at)
+
+  done = "Batch {batch + 1} was {work.confirmation} at {@mill.day.clock(at)}."
+  if washing.rota(@mill).turns.first_where(turn => turn.batch == batch) is some(turn) {
+    @say(edit said, "{done} Its washing turn: {wording.turn(@mill, turn)}.")
+  } else {
+    @say(edit said, done)
+  }
+
+  if work is :wash { @say(edit said, wording.task(@mill, batch, :spread)) }
+}
+
+// The plan expects open tasks to end on time, but a machine or a tank is only used again once the
+// crew has confirmed that it's free.
+fn Worker.issue_tasks(edit self, edit said: Text) {
+  var plan = planner.plan(@mill)
+  if plan.turns.first_where(turn => turn.slot?.start == @mill.now) is some(turn) {
+    if not @mill.is_busy_with(:wash) and @mill.batches[turn.batch].stage is :fermenting(_) {
+      @mill.start_washing(turn.batch)
+      @say(edit said, wording.task(@mill, turn.batch, :wash))
+      plan = planner.plan(@mill)
+    }
+  }
+
+  run = plan.runs.first() else return
+  if run.pulp.start > @mill.now { return }
+  if @mill.is_busy_with(:pulp) or not @mill.is_tank_free(run.load.tank) { return }
+  admission.pulp_first_run(edit @mill, plan)
+  @say(edit said, wording.task(@mill, @mill.batches.size - 1, :pulp))
+}

@@ -1,0 +1,69 @@
+import ./samples { day_with }
+import ./units { Grams }
+
+// Returns a worker that has issued its first task.
+fn started(lots: [(Str, Grams)]) -> Worker {
+  var worker = Worker.new(day_with(lots), 0)
+  expect worker.step(0).contains("PULP")
+  worker
+}
+
+test "a lot goes through each task in turn" {
+  var worker = Worker.new(day_with([("a", 400_000)]), 0)
+  expect worker.step(0)
+    == "[Jan 01 00:00] PULP 400 kg of L1 (a) into T1, using 400 L. Then type: pulped 1\n"
+  expect worker.step(40, "pulped 1")
+    == "[Jan 01 00:40] Batch 1 was pulped at Jan 01 00:40. Its washing turn: Jan 01 16:40.\n"
+  expect worker.step(999) == ""
+  expect worker.step(1000)
+    == "[Jan 01 16:40] WASH 400 kg of L1 (a) in T1, using 800 L. Then type: washed 1\n"
+  expect worker.step(1030, "washed 1").lines() == [
+    "[Jan 01 17:10] Batch 1 was washed at Jan 01 17:10.",
+    "[Jan 01 17:10] SPREAD 400 kg of L1 (a) on Patio (400 kg). Then type: spread 1",
+  ]
+  expect not worker.is_finished()
+  expect worker.step(1040, "spread 1") == "[Jan 01 17:20] Batch 1 was spread at Jan 01 17:20.\n"
+  expect worker.is_finished()
+}
+
+test "the pulper's next task waits for the last one's confirmation" {
+  var worker = started([("a", 500_000)])
+  expect worker.step(40) == "" and worker.step(41) == ""
+  expect worker.step(45, "pulped 1").contains("PULP 100 kg of L1 (a) into T3")
+}
+
+test "pulping, washing and spreading can all be open at once, and confirmed in any order" {
+  var day = day_with([("a", 100_000), ("b", 100_000), ("c", 100_000)])
+  day.lots[2].picked = 985
+  var worker = Worker.new(day, 0)
+  _ = worker.step(0) + worker.step(10, "pulped 1") + worker.step(20, "pulped 2") + worker.step(970)
+  _ = worker.step(985, "washed 1")
+  expect worker.mill.batches.map(batch => batch.open_task()?.work) == [:spread, :wash, :pulp]
+
+  var lines: List<Text> = ["spread 1", "washed 2", "pulped 3"]
+  lines.swap(0, each(0..3))
+  lines.swap(1, each(1..3))
+  for line in lines { expect worker.step(990, line).contains(" was ") }
+  expect worker.mill.batches.map(batch => batch.open_task()?.work) == [none, :spread, none]
+}
+
+test "a confirmation can give an earlier time, and fermentation counts from then" {
+  var worker = started([("a", 400_000)])
+  expect worker.step(100, "pulped 1 01:41").contains("Refused: that's before the task was issued.")
+  expect worker.step(100, "pulped 1 00:30").contains("Its washing turn: Jan 01 16:30.")
+}
+
+test "a wrong line is answered, and changes nothing" {
+  var worker = started([("a", 400_000)])
+  before = copy worker
+  expect worker.step(0, "pulped 2").contains("Refused: there's no such batch.")
+  expect worker.step(0, "washed 1").contains("Refused: that batch has no such task open.")
+  expect worker.step(0, "water 2001").contains("Refused: that's more than the reservoir holds.")
+  expect worker.step(0, "hello").contains("Not understood.") and worker.step(0, " ") == ""
+  expect worker == before
+}
+
+test "nothing is pulped before the mill opens" {
+  var worker = Worker.new(Day { ..day_with([("a", 1000)]), opens: 60 }, 0)
+  expect worker.step(59) == "" and worker.step(60).contains("PULP")
+}
