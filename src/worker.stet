@@ -4,15 +4,25 @@ import time
 import ./admission
 import ./day { Day }
 import ./mill { Mill, Refusal, Work }
-import ./planner
+import ./planner { Hold, Plan }
 import ./reports { Report }
 import ./units { Minute }
-import ./washing
+import ./washing { Turn }
 import ./wording
 
-pub type Worker { pub readonly mill: Mill }
+pub type Worker {
+  pub readonly mill: Mill,
+  pub readonly held: List<Held?>,  // For each lot, the hold that the crew was last told of.
+}
 
-pub fn Worker.new(take day: Day, now: Minute) -> Worker { Worker { mill: Mill.new(day, now) } }
+// `why` is what first kept the lot out of the plan, since in the end every held lot just runs out
+// of time. It's final once the limit for pulping has passed.
+pub data Held { why: Hold, is_final: Bool }
+
+pub fn Worker.new(take day: Day, now: Minute) -> Worker {
+  held = List<Held?>.filled(day.lots.size, none)
+  Worker { mill: Mill.new(day, now), held }
+}
 
 // Whether all that was pulped is on the beds, and nothing more can be pulped.
 pub fn Worker.is_finished(self) -> Bool {
@@ -36,7 +46,43 @@ fn Worker.say(self, edit said: Text, message: Str) {
 
 fn Worker.hear(edit self, line: Str, edit said: Text) {
   report = reports.parse(line) else return @say(edit said, "Not understood. {reports.help}")
-  @apply(report, edit said) catch refusal { @say(edit said, "Refused: {refusal.reason}.") }
+  before = washing.rota(@mill).turns
+  @apply(report, edit said) catch refusal { return @say(edit said, "Refused: {refusal.reason}.") }
+  @announce_turns(before, report, edit said)
+}
+
+// Tells of every turn that news of the water has moved. Nearly every confirmation shifts the later
+// turns by some minutes, so after one, it only tells of those that fall into trouble or out of it.
+fn Worker.announce_turns(self, before: [Turn], report: Report, edit said: Text) {
+  for turn in washing.rota(@mill).turns {
+    was = before.first_where(earlier => earlier.batch == turn.batch) else continue
+    is_news = match report {
+      :water(_) | :spring(_) => turn != was
+      :done(_, batch, _) => {
+        batch != turn.batch and turn.minutes_over()?.sign() != was.minutes_over()?.sign()
+      }
+      :plan => false
+    }
+
+    if is_news {
+      change = "{wording.turn(@mill, turn)} (was {wording.turn(@mill, was)})"
+      @say(edit said, "Revised washing turn for batch {turn.batch + 1}: {change}.")
+    }
+  }
+}
+
+fn Worker.announce_holds(edit self, plan: Plan, edit said: Text) {
+  for lot, hold in plan.holds {
+    is_final = @mill.now >= @mill.day.pulp_by(lot)
+    held = hold.map(why => Held { why: @held[lot]?.why else why, is_final })
+    if held == @held[lot] { continue }
+
+    @held[lot] = held
+    match held {
+      some(Held { why, .. }) => @say(edit said, wording.hold(@mill, lot, why))
+      none => @say(edit said, "{@mill.day.lots[lot].name} is back in the plan.")
+    }
+  }
 }
 
 fn Worker.apply(edit self, report: Report, edit said: Text) {
@@ -81,6 +127,7 @@ fn Worker.issue_tasks(edit self, edit said: Text) {
     }
   }
 
+  @announce_holds(plan, edit said)
   run = plan.runs.first() else return
   if run.pulp.start > @mill.now { return }
   if @mill.is_busy_with(:pulp) or not @mill.is_tank_free(run.load.tank) { return }

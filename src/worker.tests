@@ -67,3 +67,47 @@ test "nothing is pulped before the mill opens" {
   var worker = Worker.new(Day { ..day_with([("a", 1000)]), opens: 60 }, 0)
   expect worker.step(59) == "" and worker.step(60).contains("PULP")
 }
+
+test "washing turns are revised when the spring runs low, and again when it recovers" {
+  var worker = started([("a", 400_000), ("b", 200_000)])
+  _ = worker.step(40, "pulped 1") + worker.step(60, "pulped 2")
+  expect worker.step(60, "water 400").lines() == ["[Jan 01 01:00] The reservoir has 400 L."]
+  expect worker.step(60, "spring 0").lines()[1..] == [
+    "[Jan 01 01:00] Revised washing turn for batch 1: no water in sight (was Jan 01 16:40).",
+    "[Jan 01 01:00] Revised washing turn for batch 2: Jan 01 17:00 (was Jan 01 17:10).",
+  ]
+  expect worker.step(1000) == ""
+  expect worker.step(1020).contains("WASH 200 kg of L2")
+  _ = worker.step(1035, "washed 2")
+  expect worker.step(1035, "spring 240")
+    .contains("batch 1: Jan 01 20:35, overlong by 25m (was no water in sight).")
+}
+
+test "a confirmation that gets another batch out of trouble says so" {
+  var worker = started([("a", 400_000), ("b", 400_000)])
+  _ = worker.step(40, "pulped 1") + worker.step(80, "pulped 2") + worker.step(1000)
+  _ = worker.step(1020, "spring 240")
+
+  // The reading was taken after the first washing's water was drawn, which the worker can't know.
+  expect worker.step(1020, "water 0").contains("batch 2: Jan 01 23:40, overlong by 2h50m")
+  expect worker.step(1020, "washed 1").contains("batch 2: Jan 01 20:20 (was Jan 01 23:40, overlong")
+}
+
+test "the rest of a divided lot is held when the water fails, and pulped when it's back" {
+  var worker = started([("a", 500_000)])
+  _ = worker.step(0, "spring 0")
+  expect worker.step(10, "water 1499").contains("Holding 100 kg of L1: not enough water.")
+  expect not worker.step(40, "pulped 1").contains("PULP") and worker.step(50) == ""
+  expect worker.step(60, "water 1100").lines()[1..] == [
+    "[Jan 01 01:00] L1 is back in the plan.",
+    "[Jan 01 01:00] PULP 100 kg of L1 (a) into T3, using 100 L. Then type: pulped 2",
+  ]
+}
+
+test "a held lot is left once its limit has passed, with the reason that it was held" {
+  var worker = Worker.new(day_with([("a", 2_000_000)]), 0)
+  expect worker.step(0) == "[Jan 01 00:00] Holding 2000 kg of L1: not enough drying space.\n"
+  expect worker.step(479) == "" and not worker.is_finished()
+  expect worker.step(480) == "[Jan 01 08:00] Leaving 2000 kg of L1: not enough drying space.\n"
+  expect worker.is_finished()
+}
