@@ -2,6 +2,7 @@
 // same rules serve a real day and a rehearsal.
 import time
 import ./admission
+import ./alerts
 import ./day { Day }
 import ./mill { Mill, Refusal, Work }
 import ./planner { Hold, Plan }
@@ -34,8 +35,10 @@ pub fn Worker.is_finished(self) -> Bool {
 // Returns what to tell the crew, which is never empty if anything but the time has changed.
 pub fn Worker.step(edit self, time: Minute, line: Str? = none) -> Text {
   var said = ""
+  since = @mill.now
   @mill.advance_to(time)
   if line is some(typed) and not typed.is_blank() { @hear(typed, edit said) }
+  for alert in alerts.due_after(@mill, since) { @say(edit said, alert) }
   @issue_tasks(edit said)
   said
 }

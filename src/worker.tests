@@ -111,3 +111,20 @@ test "a held lot is left once its limit has passed, with the reason that it was 
   expect worker.step(480) == "[Jan 01 08:00] Leaving 2000 kg of L1: not enough drying space.\n"
   expect worker.is_finished()
 }
+
+test "an overdue task gets a reminder every half hour, and just one after a long gap" {
+  var worker = started([("a", 400_000)])
+  expect worker.step(69) == ""
+  expect worker.step(70) == "[Jan 01 01:10] Still waiting for \"pulped 1\", 1h10m on.\n"
+  expect worker.step(99) == "" and worker.step(100).contains("Still waiting")
+  expect worker.step(400).lines().size == 1
+}
+
+test "the crew is warned once, in the first minute that a fermentation is overlong" {
+  var worker = started([("a", 400_000)])
+  _ = worker.step(40, "pulped 1") + worker.step(40, "spring 0") + worker.step(40, "water 0")
+  expect worker.step(1240) == ""
+  expect worker.step(1241)
+    == "[Jan 01 20:41] OVERLONG: batch 1 has fermented for more than 20h00m.\n"
+  expect worker.step(1241) == "" and worker.step(1242) == ""
+}
