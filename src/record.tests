@@ -1,0 +1,51 @@
+import ./samples { day_with }
+
+// A lot is divided, its second portion shares a tank, and a third lot has no drying space. The
+// first batch is washed in its last allowed minute, and the second is still being washed.
+fn nearly_done() -> Worker {
+  var state = Worker.new(day_with([("a", 600_001), ("a", 40_000), ("b", 500_000)]), 0)
+  _ = state.step(0) + state.step(40, "pulped 1") + state.step(65, "pulped 2") + state.step(1000)
+  _ = state.step(1240, "washed 1") + state.step(1250, "spread 1")
+  state
+}
+
+test "the final record traces each portion, and lists what fermented too long" {
+  var state = nearly_done()
+  _ = state.step(1266, "washed 2") + state.step(1270, "spread 2")
+  expect text(state) == """
+    Final record, at Jan 01 21:10
+    L1: 600.001 kg of a, picked Jan 01 00:00
+      400 kg in batch 1, tank T1
+        pulped Jan 01 00:40, washed Jan 01 20:40, fermented 20h00m
+        batch spread Jan 01 20:50 on Patio (400 kg)
+      200.001 kg in batch 2, tank T3, shared with L2
+        pulped Jan 01 01:05, washed Jan 01 21:06, fermented 20h01m, OVERLONG by 1m
+        batch spread Jan 01 21:10 on Patio (200 kg), Roof (40.001 kg)
+    L2: 40 kg of a, picked Jan 01 00:00
+      40 kg in batch 2, tank T3, shared with L1
+        pulped Jan 01 01:05, washed Jan 01 21:06, fermented 20h01m, OVERLONG by 1m
+        batch spread Jan 01 21:10 on Patio (200 kg), Roof (40.001 kg)
+    L3: 500 kg of b, picked Jan 01 00:00
+      500 kg not pulped: not enough drying space
+    Overlong fermentation:
+      Batch 2, by 1m: 200.001 kg of L1 + 40 kg of L2 (a)
+
+    """
+}
+
+test "a batch that's still in its tank is overlong as soon as its limit has passed" {
+  var state = nearly_done()
+  expect text(state).starts_with("Record so far") and text(state).ends_with("fermentation: none\n")
+  _ = state.step(1300)
+  expect text(state).contains("being washed, fermented 20h35m, OVERLONG by 35m")
+}
+
+test "a portion that's waiting for its turn is in the record too" {
+  var state = Worker.new(day_with([("a", 500_000)]), 0)
+  _ = state.step(0)
+  expect text(state).lines()[2..5] == [
+    "  400 kg in batch 1, tank T1",
+    "    being pulped since Jan 01 00:00",
+    "  100 kg not pulped yet",
+  ]
+}
