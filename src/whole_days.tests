@@ -1,0 +1,197 @@
+// Plays generated days on a model of the farm, which has its own reservoir and its own tanks. The
+// days are short and cramped, so that lots compete for everything.
+import ./day { Day, Limits, Lot, Machine, Place, Supply }
+import ./mill { Work }
+import ./record
+import ./worker { Worker }
+
+type Few = Int where 0 <= it <= 9
+
+data Sketch {
+  lots: [(Few, Few, Bool); 5],
+  tanks: [Few; 3],
+  drying: Few,
+  litres: Few,
+  room: Few,
+  spring: Few,
+  pulper_thirst: Few,
+  washer_thirst: Few,
+  pulp_within: Few,
+  shortest: Few,
+  window: Few,
+}
+
+fn Sketch.day(self) -> Day {
+  var lots = List<Lot>(), tanks = List<Place>()
+  for index, (size, picked, is_geisha) in @lots {
+    variety = if is_geisha { "Geisha" } else { "Caturra" }
+    lots.push(Lot { name: "L{index}", variety, grams: 1 + size * 1700, picked: picked * 2 })
+  }
+
+  for index, size in @tanks {
+    tanks.push(Place { name: "T{index}", grams: 2000 + size * 1000 })
+  }
+
+  Day {
+    opens: 0,
+    utc_offset: 0,
+    limits: Limits {
+      pulp_within: 20 + @pulp_within * 10,
+      ferment_at_least: @shortest * 5,
+      ferment_at_most: @shortest * 5 + 5 + @window * 4,
+      spare: 0,
+    },
+    water: Supply {
+      reservoir_litres: 10 + @litres * 5 + @room * 5,
+      litres: 10 + @litres * 5,
+      spring_litres_per_hour: @spring * 11,
+    },
+    pulper: Machine { grams_per_hour: 90_000, litres_per_tonne: @pulper_thirst * 200 },
+    washer: Machine { grams_per_hour: 60_000, litres_per_tonne: @washer_thirst * 400 },
+    tanks,
+    beds: [Place { name: "B0", grams: 9000 }, Place { name: "B1", grams: 1 + @drying * 5000 }],
+    lots,
+  }
+}
+
+data Job { work: Work, batch: Int, ends: Int, litres: Int }
+
+// `drops` are sixtieths of a litre.
+type Farm {
+  worker: Worker,
+  now: Int = 0,
+  drops: Int,
+  spring: Int,
+  jobs: List<Job> = [],
+  pulped_at: Map<Int, Int> = Map(),
+  washed_at: Map<Int, Int> = Map(),
+  full_tanks: Set<Int> = Set(),
+  delay: Int = 0,  // how much longer than expected a task takes
+}
+
+fn Farm.new(day: Day) -> Farm {
+  drops = day.water.litres * 60
+  Farm { worker: Worker.new(day, 0), drops, spring: day.water.spring_litres_per_hour }
+}
+
+fn Farm.step(edit self, line: Str? = none) {
+  said = @worker.step(@now, line)
+  expect not said.contains("Refused") and not said.contains("Not understood")
+  for order in said.lines() {
+    reply = order.cut_text("Then type: ").1 else continue
+    (word, some(number)) = reply.cut(' ') else panic("a reply has two words")
+    work = Work.all.first_where(each => each.confirmation == word) else panic("it names a task")
+    @begin(work, number.to_int() else panic("it has a number"))
+  }
+}
+
+// Checks that a task can really be done.
+fn Farm.begin(edit self, work: Work, batch: Int) {
+  (day, load) = (@worker.mill.day, @worker.mill.batches[batch - 1].load)
+  grams = load.portions.sum(portion => portion.grams)
+  if work is :spread {
+    return @jobs.push(Job { work, batch, ends: @now + 1, litres: 0 })
+  }
+
+  expect @jobs.all(job => job.work != work)
+  if work is :pulp {
+    expect @full_tanks.add(load.tank) and grams <= day.tanks[load.tank].grams
+    lots = load.portions.map(portion => day.lots[portion.lot])
+    expect Set.of(lots.map(lot => lot.variety)).size == 1
+    expect lots.all(lot => lot.picked <= @now < lot.picked + day.limits.pulp_within)
+  } else {
+    expect @now - (@pulped_at.get(batch) else panic("it was pulped")) >= day.limits.ferment_at_least
+  }
+
+  machine = if work is :pulp { day.pulper } else { day.washer }
+  litres = (grams * machine.litres_per_tonne + 999_999) / 1_000_000
+  expect litres == 0 or (litres + @jobs.sum(job => job.litres)) * 60 <= @drops
+  minutes = (grams * 60 + machine.grams_per_hour - 1) / machine.grams_per_hour
+  @jobs.push(Job { work, batch, ends: @now + minutes + @delay, litres })
+}
+
+// A task's water is drawn at its end, which wastes the most of the spring.
+fn Farm.pass_minute(edit self) {
+  @now += 1
+  @drops = min(@drops + @spring, @worker.mill.day.water.reservoir_litres * 60)
+  while @jobs.find_where(job => job.ends <= @now) is some(index) {
+    job = @jobs.remove(index)
+    @drops = max(@drops - job.litres * 60, 0)
+    if job.work is :pulp { @pulped_at[job.batch] = @now }
+    if job.work is :wash {
+      @washed_at[job.batch] = @now
+      @full_tanks.swap_remove(@worker.mill.batches[job.batch - 1].load.tank)
+    }
+
+    @step("{job.work.confirmation} {job.batch}")
+  }
+
+  @step()
+}
+
+// Plays the day out, checks its totals and its record, and returns how many batches were overlong.
+fn Farm.finish(edit self) -> Int {
+  while not @worker.is_finished() {
+    expect @now < 5000
+    @pass_minute()
+  }
+
+  mill = @worker.mill
+  portions = mill.batches.flat_map(batch => batch.load.portions)
+  expect portions.sum(portion => portion.grams) <= mill.day.beds.sum(bed => bed.grams)
+  for index, lot in mill.day.lots {
+    pulped = portions.filter(portion => portion.lot == index).sum(portion => portion.grams)
+    expect pulped + mill.unpulped[index] == lot.grams
+  }
+
+  var overlong = 0
+  for batch, washed in @washed_at {
+    pulped = @pulped_at.get(batch) else panic("it was pulped")
+    is_overlong = washed - pulped > mill.day.limits.ferment_at_most
+    expect record.text(@worker).contains("  Batch {batch}, by ") == is_overlong
+    if is_overlong { overlong += 1 }
+  }
+
+  expect @washed_at.size == mill.batches.size
+  overlong
+}
+
+test "with a punctual crew and a steady spring, no lot is left half done or ferments too long" (
+  sketch: Sketch,
+) {
+  var farm = Farm.new(sketch.day())
+  farm.step()
+  expect farm.finish() == 0
+  for index, lot in sketch.day().lots {
+    expect farm.worker.mill.unpulped[index] == 0 or farm.worker.mill.unpulped[index] == lot.grams
+  }
+}
+
+type Mishap = leak_to(Few) | spring_of(Few) | delay_of(Delay)
+type Delay = Int where -3 <= it <= 30
+
+test "whatever goes wrong, every task can be done and the record is true" (
+  sketch: Sketch,
+  mishaps: [(Few, Mishap); 6],
+) {
+  var farm = Farm.new(sketch.day())
+  farm.step()
+  for (wait, mishap) in mishaps {
+    for _ in 0..wait * 2 { farm.pass_minute() }
+    match mishap {
+      :leak_to(litres) => {
+        farm.drops = litres * 60
+        farm.step("water {litres}")
+      }
+      :spring_of(flow) => {
+        farm.spring = flow * flow
+        farm.step("spring {farm.spring}")
+      }
+      :delay_of(minutes) => farm.delay = minutes
+    }
+  }
+
+  farm.spring = 60
+  farm.step("spring 60")
+  _ = farm.finish()
+}
