@@ -1,4 +1,4 @@
-// wetmill plan DAY
+// The command line and the exit codes.
 import cli
 import io
 import system
@@ -6,11 +6,13 @@ import ./day { Day }
 import ./day_file
 import ./mill { Mill }
 import ./planner
+import ./rehearsal
 import ./wording
 
 // Moves a day's coffee lots through pulping, fermentation and washing.
 type Command =
-  | plan(day: cli.File)  // show the day's plan, and change nothing
+  | plan(day: cli.File)      // show the day's plan, and change nothing
+  | rehearse(day: cli.File)  // try the day on a pretend clock, which "at HH:MM" moves on
 
 Command is cli.Cli
 
@@ -26,7 +28,10 @@ fn carry_out(command: Command) -> u8 {
     :plan(file) => {
       day = read_day(file)
       mill = Mill.new(day, day.opens)
-      Console.print(wording.overview(mill, planner.plan(mill)).trim_end())
+      io.write_stdout(wording.overview(mill, planner.plan(mill)))
+    }
+    :rehearse(file) => if not rehearsal.run(read_day(file)) {
+      return io.report(3, "wetmill: the input ended before the day did")
     }
   }
 
@@ -35,5 +40,10 @@ fn carry_out(command: Command) -> u8 {
 
 fn main() -> u8 {
   command = cli.read<Command>("wetmill") catch e { return cli.report(e) }
-  carry_out(command) catch e { io.report(2, "wetmill: {system.unquoted_line(e.message)}") }
+  carry_out(command) catch failure {
+    match failure {
+      BadInput(e) => io.report(2, "wetmill: {system.unquoted_line(e.message)}")
+      io.Error(e) => io.report(1, "wetmill: {e}")
+    }
+  }
 }

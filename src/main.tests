@@ -29,3 +29,21 @@ test "a day that can't be read exits with 2" with scenarios {
       == CommandResult { exit_code: 2, stderr: "wetmill: bad: \"opens\": is needed\n" }
   })
 }
+
+const crew: [u8] = embed "../examples/crew.txt"
+const transcript: [u8] = embed "../examples/transcript.txt"
+
+test "the example day, on which the spring runs low" with scenarios {
+  with_tool(() => {
+    expect run_command("rehearse day.json", input: crew)
+      == CommandResult { stdout: transcript.utf8_lossy() }
+  })
+}
+
+test "a rehearsal whose input ends early shows the record so far, and exits with 3" with scenarios {
+  with_tool(() => {
+    result = run_command("rehearse day.json", input: concat(["at 14:00\nat 99:00\n", [0xff]]))
+    expect result.exit_code == 3 and result.stdout.count("Not understood") == 2
+    expect result.stdout.contains("Record so far, at Jan 06 14:00\n")
+  })
+}
