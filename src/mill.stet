@@ -1,5 +1,6 @@
 // Where every gram of the day's coffee is. This is all of the worker's state, and it only changes
 // by the methods here.
+import json { Json }
 import ./day { Day }
 import ./units { Grams, Litres, Minute }
 import ./water { Reservoir }
@@ -61,6 +62,8 @@ pub type Mill {
   pub readonly unpulped: List<Int>,  // For each lot, the grams that aren't in a batch.
   pub readonly batches: List<Batch> = [],
 }
+
+pub Mill is Json
 
 pub fn Mill.new(take day: Day, now: Minute) -> Mill {
   reservoir = Reservoir.new(day.water)

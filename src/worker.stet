@@ -1,5 +1,6 @@
 // Decides what to tell the crew as time passes and their reports come in. It uses no ports, so the
 // same rules serve a real day and a rehearsal.
+import json { Json }
 import time
 import ./admission
 import ./alerts
@@ -15,6 +16,8 @@ pub type Worker {
   pub readonly mill: Mill,
   pub readonly held: List<Held?>,  // For each lot, the hold that the crew was last told of.
 }
+
+pub Worker is Json { is_saved = true }
 
 // `why` is what first kept the lot out of the plan, since in the end every held lot just runs out
 // of time. It's final once the limit for pulping has passed.
@@ -40,6 +43,24 @@ pub fn Worker.step(edit self, time: Minute, line: Str? = none) -> Text {
   if line is some(typed) and not typed.is_blank() { @hear(typed, edit said) }
   for alert in alerts.due_after(@mill, since) { @say(edit said, alert) }
   @issue_tasks(edit said)
+  said
+}
+
+// The first step after a start. It repeats the open tasks, since the crew may not have seen them.
+pub fn Worker.begin(edit self, time: Minute) -> Text {
+  var said = ""
+  for index, batch in @mill.batches {
+    if batch.open_task() is some(task) {
+      issued = @mill.day.clock(task.issued)
+      said += "Still open since {issued}: {wording.task(@mill, index, task.work)}\n"
+    }
+  }
+
+  if time < @mill.now {
+    said += "The clock is behind. Time stands at {@mill.day.clock(@mill.now)} until it's set.\n"
+  }
+
+  said += @step(time, "plan")
   said
 }
 

@@ -1,0 +1,73 @@
+// Runs a real day. One loop owns the state, and waits for the crew and the clock at the same time.
+import clock
+import io
+import tasks
+import ./day { Day }
+import ./record
+import ./store
+import ./units { Minute }
+import ./worker { Worker }
+
+pub table CannotRun | reason: LogLine {
+  in_use            | "another wetmill is using that folder"
+  other_day         | "that folder was started with a different day file"
+  clock_wrong       | "this computer's clock is wrong"
+}
+
+type Event = typed(Text) | minute_passed | input_ended | input_failed(io.Error)
+
+// Starts the day, or carries on with it. Returns whether it was finished before the input ended.
+pub fn run(take day: Day, folder: Path) -> Bool {
+  io.make_folders(folder)
+  _lock = io.lock("{folder}/", 0s) catch io.Error { reason: :busy, .. } { fail CannotRun.in_use }
+
+  var state = open(day, folder), input = io.stdin()
+  while not state.is_finished() {
+    line: Text? = match next_event(edit input) {
+      :typed(text) => text
+      :minute_passed => none
+      :input_ended => return false
+      :input_failed(e) => fail e
+    }
+
+    said = state.step(this_minute(), line)
+    if not said.is_empty() { publish(folder, state, said) }
+  }
+
+  io.write_stdout(record.text(state))
+  true
+}
+
+fn open(take day: Day, folder: Path) -> Worker {
+  now = this_minute()
+  var state = store.load(folder) else Worker.new(day, now)
+  if state.mill.day != day { fail CannotRun.other_day }
+  if state.is_finished() { return state }
+
+  said = state.begin(now)
+  publish(folder, state, said)
+  state
+}
+
+// Nothing is said until it's saved, so a restart never takes back a task or an acknowledgement.
+fn publish(folder: Path, state: Worker, said: Str) {
+  store.save(folder, state)
+  io.write_stdout(said)
+}
+
+fn this_minute() -> Minute { units.minute_of(Clock.now()) else fail CannotRun.clock_wrong }
+
+// A read that loses the race keeps any part of a line for the next one.
+fn next_event(edit input: io.Reader) -> Event {
+  next_minute = Moment.from_seconds((this_minute() + 1) * 60)
+  (event, _) = tasks.race(() => read_event(edit input), () => clock.sleep_until(next_minute, 10s))
+  event
+}
+
+fn read_event(edit input: io.Reader) -> Event {
+  line = input.read_line() catch e {
+    return if e.reason is :canceled { :minute_passed } else { :input_failed(e) }
+  }
+
+  if line is some(bytes) { :typed(bytes.utf8_lossy()) } else { :input_ended }
+}

@@ -1,0 +1,144 @@
+// These tests run the real main on a simulated machine, whose clock starts at 09:00 on March 1.
+import tasks
+import server/scenarios {
+  CommandResult, HostProcess, becomes_true, move_clock, power_loss, read_file, run_command,
+  set_disk_fault, start_command, wait, write_file,
+}
+import ./main
+import ./samples { example_file }
+
+with scenarios
+
+const day_file =
+  example_file.utf8_lossy().replace("2027-01-06T14:00:00-05:00", "2027-03-01T14:00:00+05:00")
+
+fn with_tool(scene: fn()) {
+  scenarios.run(main.main, autostart: false, files: [("day.json", day_file)], scene)
+}
+
+fn says(process: HostProcess, text: Str) -> Bool {
+  becomes_true(20s, () => process.stdout().contains(text))
+}
+
+fn start_day() -> HostProcess {
+  process = start_command("run day.json today")
+  expect says(process, "Then type: ")
+  process
+}
+
+test "the worker follows the clock and the crew at once, to the end of the day" {
+  with_tool(() => {
+    process = start_day()
+    for batch in 1..=3 {
+      process.type_text("pulped {batch}\n")
+      expect says(process, "Batch {batch} was pulped")
+    }
+
+    // Half a line is no reason to miss a washing turn, and it isn't lost meanwhile.
+    process.type_text("was")
+    move_clock(16h)
+    expect says(process, "[Mar 02 06:00] WASH 400 kg of Ridge")
+    process.type_text("hed 1\nspread 1\nwashed 2\nspread 2\n")
+    expect says(process, "Batch 2 was spread")
+    process.type_text("washed 3\nspread 3\n")
+    expect process.wait_for_exit(1m) == 0
+
+    final = run_command("record today")
+    expect final.stdout.starts_with("Final record") and process.stdout().ends_with(final.stdout)
+    expect run_command("run day.json today") == final
+  })
+}
+
+test "a reminder comes with nothing typed" {
+  with_tool(() => {
+    process = start_day()
+    wait(70m)
+    expect says(process, `[Mar 01 15:10] Still waiting for "pulped 1"`)
+  })
+}
+
+test "after a power cut, open tasks are repeated and not issued again" {
+  with_tool(() => {
+    first = start_day()
+    first.type_text("pulped 1\n")
+    expect says(first, "pulped 2")
+    power_loss()
+    move_clock(21h)
+
+    second = start_day()
+    expect second.stdout().starts_with("Still open since Mar 01 14:00: PULP 262.5 kg of Ridge")
+    expect second.stdout().count("PULP") == 1
+    expect says(second, "OVERLONG: batch 1") and says(second, "WASH 400 kg")
+  })
+}
+
+test "whatever fails, all that the crew was told has been saved" {
+  with_tool(() => {
+    var told = ""
+    simulate(() => {
+      told = run_command("run day.json today", input: "pulped 1\npulped 2\n").stdout
+    })
+
+    power_loss()
+
+    saved = run_command("record today").stdout
+    for batch in 1..=3 {
+      if told.contains("Then type: pulped {batch}") { expect saved.contains("in batch {batch},") }
+    }
+
+    expect saved.count("still in the tank") >= told.count("was pulped")
+    expect run_command("run day.json today").exit_code == 3
+  })
+}
+
+test "a confirmation that can't be saved isn't acknowledged" {
+  with_tool(() => {
+    process = start_day()
+    set_disk_fault(:full)
+    process.type_text("pulped 1\n")
+    expect process.wait_for_exit(1m) == 1 and not process.stdout().contains("was pulped")
+  })
+}
+
+test "of two workers started at once one runs, and the record can be read beside it" {
+  with_tool(() => simulate(only: [], () => {
+    both = tasks.map_index(2, _ => start_command("run day.json today"))
+    expect becomes_true(20s, () => both.any(process => process.stdout().contains("PULP")))
+    expect becomes_true(20s, () => both.count(process => process.exit_code() == 2) == 1)
+    expect both.any(process => process.stderr().contains("another wetmill is using that folder"))
+
+    (_, read) = tasks.all(
+      () => for process in both {
+        if process.exit_code() is none { process.type_text("pulped 1\n") }
+      },
+      () => run_command("record today"),
+    )
+    expect read.exit_code == 0 and read.stdout.contains("400 kg in batch 1")
+  }))
+}
+
+test "a clock that's behind is pointed out" {
+  with_tool(() => {
+    expect run_command("run day.json today").exit_code == 3
+    move_clock(-2h)
+    expect says(start_day(), "The clock is behind. Time stands at Mar 01 14:00")
+  })
+}
+
+test "a folder with another day, a damaged one or none is refused, and left as it is" {
+  with_tool(() => {
+    expect run_command("record today")
+      == CommandResult { exit_code: 2, stderr: "wetmill: today: no day is there\n" }
+    expect run_command("run day.json today").exit_code == 3
+
+    write_file("other.json", day_file.replace("90000", "90001"))
+    expect run_command("run other.json today") == CommandResult {
+      exit_code: 2,
+      stderr: "wetmill: that folder was started with a different day file\n",
+    }
+
+    write_file("today/state.json", "[]")
+    expect run_command("run day.json today").stderr.contains("the saved day is damaged")
+    expect read_file("today/state.json") == "[]"
+  })
+}

@@ -1,0 +1,15 @@
+// Keeps a day in its folder. The whole state is replaced at once, so after a crash it's the old
+// one or the new one, and it can be read while the worker runs.
+import io
+import json
+import ./worker { Worker }
+
+pub data Damaged { reason: Text }
+
+// Returns none if no day has been started there.
+pub fn load(folder: Path) -> Worker? {
+  saved = io.read("{folder}/state.json") catch io.Error { reason: :missing, .. } { return none }
+  json.decode<Worker>(saved) catch e { fail Damaged { reason: "{e}" } }
+}
+
+pub fn save(folder: Path, state: Worker) { io.save("{folder}/state.json", json.encode(state)) }
