@@ -8,6 +8,7 @@ import ./water { Draw, Reservoir, drops_per_litre }
 pub fn pulp_first_run(edit mill: Mill, plan: Plan) {
   require covers_first_run(mill, plan)
 
+  // allow(slow-guard): this runs once for each batch.
   mill.start_pulping(plan.runs[0].load)
 }
 

@@ -64,8 +64,14 @@ pub fn Day.minutes_since(self, shown: time.TimeOfDay, now: Minute) -> Int {
 // The beds are filled in order. Returns the grams that each gets of a batch, when `taken` grams
 // have been given out before it.
 pub fn Day.bed_shares(self, taken: Size, grams: Size) -> List<Int> {
+  claim result.size == @beds.size
+  claim if taken + grams <= @beds.sum(bed => bed.grams) { result.sum() == grams }
+
   var shares = List<Int>(), to_skip: Int = taken, left: Int = grams
-  for bed in @beds {
+  for index, bed in @beds {
+    invariant shares.size == index and shares.sum() + left == grams and to_skip >= 0 and left >= 0
+    invariant to_skip + left == max(taken + grams - @beds[..index].sum(each => each.grams), 0)
+
     skipped = min(to_skip, bed.grams)
     share = min(left, bed.grams - skipped)
     shares.push(share)

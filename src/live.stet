@@ -51,6 +51,8 @@ fn open(take day: Day, folder: Path) -> Worker {
 
 // Nothing is said until it's saved, so a restart never takes back a task or an acknowledgement.
 fn publish(folder: Path, state: Worker, said: Str) {
+  claim before io.write_stdout(_) { io.save returned _ }
+
   store.save(folder, state)
   io.write_stdout(said)
 }

@@ -142,3 +142,12 @@ test "a folder with another day, a damaged one or none is refused, and left as i
     expect read_file("today/state.json") == "[]"
   })
 }
+
+test "a saved day whose weights don't add up is refused" {
+  with_tool(() => {
+    expect run_command("run day.json today").exit_code == 3
+    saved = read_file("today/state.json") else panic("it was saved")
+    write_file("today/state.json", saved.replace("262500", "262501"))
+    expect run_command("record today").stderr.contains("the saved day is damaged")
+  })
+}

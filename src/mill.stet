@@ -62,6 +62,52 @@ pub type Mill {
   pub readonly unpulped: List<Int>,  // For each lot, the grams that aren't in a batch.
   pub readonly batches: List<Batch> = [],
 }
+  // A lot's portions, with what hasn't been pulped, add up to the whole.
+  claim @unpulped.size == @day.lots.size
+  // allow(slow-guard): it's only tested as the worker's own file is read, once in a run.
+  claim every lot, grams in @unpulped {
+    grams >= 0
+      and @day.lots[lot].grams
+        == grams + @batches.sum(batch => {
+          batch.load.portions.sum(portion => if portion.lot == lot { portion.grams } else { 0 })
+        })
+  }
+
+  // A batch is of one variety, and fits its tank.
+  claim every batch in @batches {
+    batch.load.tank < @day.tanks.size
+      and 0 < batch.load.portions.sum(portion => portion.grams) <= @day.tanks[batch.load.tank].grams
+      and every portion in batch.load.portions { portion.lot < @day.lots.size }
+      and every one in batch.load.portions {
+        every other in batch.load.portions {
+          @day.lots[one.lot].variety == @day.lots[other.lot].variety
+        }
+      }
+  }
+
+  // A tank is only filled again after its last batch has been washed out.
+  // allow(slow-guard): as above.
+  claim every later, batch in @batches {
+    every earlier in 0..later {
+      if @batches[earlier].load.tank == batch.load.tank {
+        @batches[earlier].stage is :spreading(_, _) | :drying(_, _, _)
+      }
+    }
+  }
+
+  // All that has been pulped fits on the beds.
+  claim @batches.sum(batch => batch.load.portions.sum(portion => portion.grams))
+    <= @day.beds.sum(bed => bed.grams)
+
+  // No fermentation is cut short.
+  claim every batch in @batches {
+    match batch.stage {
+      :pulping(_) | :fermenting(_) => true
+      :washing(pulped, at) | :spreading(pulped, at) | :drying(pulped, at, _) => {
+        at - pulped >= @day.limits.ferment_at_least
+      }
+    }
+  }
 
 pub Mill is Json
 
@@ -131,6 +177,7 @@ pub fn Mill.start_washing(edit self, batch: Size) {
 // Notes that the crew finished a task at the time `at`.
 pub fn Mill.confirm(edit self, batch: Size, work: Work, at: Minute) {
   require at <= @now
+  claim if fails { identical(self, old self) }
 
   if batch >= @batches.size { fail Refusal.no_such_batch }
   task = @batches[batch].open_task() else fail Refusal.not_awaited

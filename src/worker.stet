@@ -16,6 +16,7 @@ pub type Worker {
   pub readonly mill: Mill,
   pub readonly held: List<Held?>,  // For each lot, the hold that the crew was last told of.
 }
+  claim @held.size == @mill.day.lots.size
 
 pub Worker is Json { is_saved = true }
 
@@ -155,6 +156,8 @@ fn Worker.issue_tasks(edit self, edit said: Text) {
   run = plan.runs.first() else return
   if run.pulp.start > @mill.now { return }
   if @mill.is_busy_with(:pulp) or not @mill.is_tank_free(run.load.tank) { return }
+
+  // allow(slow-guard): the plan is meant to be checked at each pulping.
   admission.pulp_first_run(edit @mill, plan)
   @say(edit said, wording.task(@mill, @mill.batches.size - 1, :pulp))
 }
