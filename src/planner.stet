@@ -32,7 +32,25 @@ data Draft {
   runs: List<Run> = [],
 }
 
+spec fn grams_in(load: Load, lot: Int) -> Int {
+  load.portions.sum(portion => if portion.lot == lot { portion.grams } else { 0 })
+}
+
+spec fn planned_grams(runs: [Run], lot: Int) -> Int { runs.sum(run => grams_in(run.load, lot)) }
+
+// Whether what's left of a lot is all in the draft's runs, or all out of them.
+spec fn is_all_or_nothing(draft: Draft, mill: Mill, lot: Int) -> Bool {
+  draft.unplanned[lot] + planned_grams(draft.runs, lot) == mill.unpulped[lot]
+    and (draft.unplanned[lot] == 0 or draft.unplanned[lot] == mill.unpulped[lot])
+}
+
 pub fn plan(mill: Mill) -> Plan {
+  // The portions that a lot is divided into add up to all that's left of it, unless it's held.
+  claim result.holds.size == mill.unpulped.size
+  claim every lot, grams in mill.unpulped {
+    planned_grams(result.runs, lot) == if result.holds[lot] is none { grams } else { 0 }
+  }
+
   rota = washing.rota(mill)
   var draft = Draft {
     timetable: rota.timetable,
@@ -43,7 +61,15 @@ pub fn plan(mill: Mill) -> Plan {
   }
 
   var holds = List<Hold?>.filled(mill.unpulped.size, none)
-  for lot in lots_in_order(mill) {
+  order = lots_in_order(mill)
+  for position, lot in order {
+    invariant draft.unplanned.size == mill.unpulped.size and holds.size == mill.unpulped.size
+    invariant every done in order[..position] {
+      draft.unplanned[done] == 0 or holds[done] is not none
+    }
+
+    invariant every each in 0..mill.unpulped.size { is_all_or_nothing(draft, mill, each) }
+
     if draft.unplanned[lot] == 0 { continue }
     holds[lot] = if mill.now >= mill.day.pulp_by(lot) {
       :too_late
@@ -62,15 +88,16 @@ pub fn plan(mill: Mill) -> Plan {
   }
 
   // A lot that was held may since have found room in another's tank.
-  for lot, grams in draft.unplanned {
-    if grams == 0 { holds[lot] = none }
-  }
-
+  holds =
+    List.filled_by(holds.size, lot => if draft.unplanned[lot] == 0 { none } else { holds[lot] })
   Plan { turns: rota.turns, runs: draft.runs, holds }
 }
 
 // Lots that have been begun come first, and then those that were picked first.
 fn lots_in_order(mill: Mill) -> List<Size> {
+  claim every lot in 0..mill.day.lots.size { result.has(lot) }
+  claim every lot in result { lot < mill.day.lots.size }
+
   lots = mill.day.lots
   List
     .filled_by(lots.size, lot => Size(lot))
@@ -111,10 +138,27 @@ fn Draft.needing_no_water(self, day: Day) -> Draft {
   Draft { ..self, timetable: @timetable.needing_no_water(), largest_batch: largest_batch(dry) }
 }
 
+// Whether grams have only moved from `unplanned` into runs, and each lot but `host` moved whole.
+spec fn Draft.has_planned_from(self, before: Draft, host: Int) -> Bool {
+  @unplanned.size == before.unplanned.size and every lot, grams in before.unplanned {
+    @unplanned[lot] + planned_grams(@runs, lot) == grams + planned_grams(before.runs, lot)
+      and (@unplanned[lot] == grams
+        or @unplanned[lot] == 0
+        or (lot == host and 0 < @unplanned[lot] < grams))
+  }
+}
+
 // Divides what's left of a lot among tanks, or returns none if any part of it can't be booked.
 fn Draft.with_lot(self, mill: Mill, lot: Size) -> Draft? {
+  require lot < @unplanned.size
+  claim if result is some(after) {
+    after.has_planned_from(self, lot) and after.unplanned[lot] <= 0
+  }
+
   var draft = copy self
   while draft.unplanned[lot] > 0 {
+    invariant draft.has_planned_from(self, lot)
+
     run = try draft.next_run(mill, lot)
     is_last = run.load.grams() == draft.unplanned[lot]
     draft.book(if is_last { draft.topped_up(mill, lot, run) } else { run })
@@ -126,11 +170,21 @@ fn Draft.with_lot(self, mill: Mill, lot: Size) -> Draft? {
 // Fills the room that a lot's last portion leaves with other lots of its variety. Each has to fit
 // whole, and mustn't put off the pulping.
 fn Draft.topped_up(self, mill: Mill, host: Size, take run: Run) -> Run {
+  claim every lot, grams in @unplanned {
+    grams_in(result.load, lot) == grams_in(old run.load, lot)
+      or (grams_in(old run.load, lot) == 0 and grams_in(result.load, lot) == grams)
+  }
+
   day = mill.day
   room = min(min(day.tanks[run.load.tank].grams, @largest_batch), @drying_grams)
   start = run.pulp.start
   for lot in lots_in_order(mill) {
-    if lot == host or day.lots[lot].variety != day.lots[host].variety { continue }
+    invariant every each, grams in @unplanned {
+      grams_in(run.load, each) == grams_in(old run.load, each)
+        or (grams_in(old run.load, each) == 0 and grams_in(run.load, each) == grams)
+    }
+
+    if day.lots[lot].variety != day.lots[host].variety or run.load.grams_of(lot) > 0 { continue }
     grams = Grams.of(@unplanned[lot]) else continue
     if day.lots[lot].picked > start or run.load.grams() + grams > room { continue }
 
@@ -142,9 +196,18 @@ fn Draft.topped_up(self, mill: Mill, host: Size, take run: Run) -> Run {
   run
 }
 
+spec fn Draft.is_portion_of(self, load: Load, lot: Int) -> Bool {
+  load.portions is [portion]
+    and portion.lot == lot
+    and lot < @unplanned.size
+    and portion.grams <= @unplanned[lot]
+}
+
 // Finds the earliest run for the lot's next portion. The best tank depends on which are empty, so
 // it's chosen afresh each time that another is washed out.
 fn Draft.next_run(self, mill: Mill, lot: Size) -> Run? {
+  claim if result is some(run) { @is_portion_of(run.load, lot) }
+
   day = mill.day
   var from = max(max(mill.now, day.opens), Int(day.lots[lot].picked))
   if @timetable.booked_until(:pulper) is some(end) { from = max(from, end) }
@@ -163,6 +226,8 @@ fn Draft.next_run(self, mill: Mill, lot: Size) -> Run? {
 // Of the tanks that are empty at `time`, picks the one that takes the most of the lot, and of those
 // the smallest.
 fn Draft.best_load(self, day: Day, lot: Size, time: Int) -> Load? {
+  claim if result is some(load) { @is_portion_of(load, lot) }
+
   wanted = min(@unplanned[lot], @largest_batch)
   tank = try List
     .filled_by(day.tanks.size, index => Size(index))
@@ -175,6 +240,8 @@ fn Draft.best_load(self, day: Day, lot: Size, time: Int) -> Load? {
 // Finds the first times for a load whose pulping starts in `from..before`. Its pulping is put off
 // for as long as its washing would come too late.
 fn Draft.first_run(self, day: Day, load: Load, from: Int, before: Int) -> Run? {
+  claim if result is some(run) { run.load == load }
+
   grams = load.grams()
   pulp_by = try load.portions.map(portion => day.pulp_by(portion.lot)).min()
   longest = day.limits.ferment_at_most - day.limits.spare
@@ -195,11 +262,16 @@ fn Draft.first_run(self, day: Day, load: Load, from: Int, before: Int) -> Run? {
 }
 
 fn Draft.book(edit self, take run: Run) {
+  claim @runs == old @runs + [old run] and @unplanned.size == old @unplanned.size
+  claim every lot, grams in old @unplanned {
+    @unplanned[lot] == grams - grams_in(old run.load, lot)
+  }
+
   grams = run.load.grams()
   @timetable.book(:pulper, grams, run.pulp)
   @timetable.book(:washer, grams, run.wash)
   @tanks_free_at[run.load.tank] = run.wash.end
   @drying_grams -= grams
-  for portion in run.load.portions { @unplanned[portion.lot] -= portion.grams }
+  @unplanned = List.filled_by(@unplanned.size, lot => @unplanned[lot] - run.load.grams_of(lot))
   @runs.push(run)
 }
