@@ -44,7 +44,17 @@ spec fn is_all_or_nothing(draft: Draft, mill: Mill, lot: Int) -> Bool {
     and (draft.unplanned[lot] == 0 or draft.unplanned[lot] == mill.unpulped[lot])
 }
 
+spec fn is_unmixed(day: Day, load: Load) -> Bool {
+  every one in load.portions {
+    every other in load.portions {
+      day.lots.get(one.lot)?.variety == day.lots.get(other.lot)?.variety
+    }
+  }
+}
+
 pub fn plan(mill: Mill) -> Plan {
+  claim every run in result.runs { is_unmixed(mill.day, run.load) }
+
   // The portions that a lot is divided into add up to all that's left of it, unless it's held.
   claim result.holds.size == mill.unpulped.size
   claim every lot, grams in mill.unpulped {
@@ -68,6 +78,7 @@ pub fn plan(mill: Mill) -> Plan {
       draft.unplanned[done] == 0 or holds[done] is not none
     }
 
+    invariant every run in draft.runs { is_unmixed(mill.day, run.load) }
     invariant every each in 0..mill.unpulped.size { is_all_or_nothing(draft, mill, each) }
 
     if draft.unplanned[lot] == 0 { continue }
@@ -151,6 +162,11 @@ spec fn Draft.has_planned_from(self, before: Draft, host: Int) -> Bool {
 // Divides what's left of a lot among tanks, or returns none if any part of it can't be booked.
 fn Draft.with_lot(self, mill: Mill, lot: Size) -> Draft? {
   require lot < @unplanned.size
+  proved require every run in @runs { is_unmixed(mill.day, run.load) }
+  claim if result is some(after) {
+    every run in after.runs { is_unmixed(mill.day, run.load) }
+  }
+
   claim if result is some(after) {
     after.has_planned_from(self, lot) and after.unplanned[lot] <= 0
   }
@@ -158,6 +174,7 @@ fn Draft.with_lot(self, mill: Mill, lot: Size) -> Draft? {
   var draft = copy self
   while draft.unplanned[lot] > 0 {
     invariant draft.has_planned_from(self, lot)
+    invariant every booked in draft.runs { is_unmixed(mill.day, booked.load) }
 
     run = try draft.next_run(mill, lot)
     is_last = run.load.grams() == draft.unplanned[lot]
@@ -170,6 +187,8 @@ fn Draft.with_lot(self, mill: Mill, lot: Size) -> Draft? {
 // Fills the room that a lot's last portion leaves with other lots of its variety. Each has to fit
 // whole, and mustn't put off the pulping.
 fn Draft.topped_up(self, mill: Mill, host: Size, take run: Run) -> Run {
+  proved require @is_portion_of(run.load, host)
+  claim is_unmixed(mill.day, result.load)
   claim every lot, grams in @unplanned {
     grams_in(result.load, lot) == grams_in(old run.load, lot)
       or (grams_in(old run.load, lot) == 0 and grams_in(result.load, lot) == grams)
@@ -179,6 +198,10 @@ fn Draft.topped_up(self, mill: Mill, host: Size, take run: Run) -> Run {
   room = min(min(day.tanks[run.load.tank].grams, @largest_batch), @drying_grams)
   start = run.pulp.start
   for lot in lots_in_order(mill) {
+    invariant every portion in run.load.portions {
+      day.lots.get(portion.lot)?.variety == day.lots.get(host)?.variety
+    }
+
     invariant every each, grams in @unplanned {
       grams_in(run.load, each) == grams_in(old run.load, each)
         or (grams_in(old run.load, each) == 0 and grams_in(run.load, each) == grams)
