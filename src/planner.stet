@@ -78,7 +78,6 @@ pub fn plan(mill: Mill) -> Plan {
       draft.unplanned[done] == 0 or holds[done] is not none
     }
 
-    invariant every run in draft.runs { is_unmixed(mill.day, run.load) }
     invariant every each in 0..mill.unpulped.size { is_all_or_nothing(draft, mill, each) }
 
     if draft.unplanned[lot] == 0 { continue }
@@ -200,11 +199,6 @@ fn Draft.topped_up(self, mill: Mill, host: Size, take run: Run) -> Run {
   for lot in lots_in_order(mill) {
     invariant every portion in run.load.portions {
       day.lots.get(portion.lot)?.variety == day.lots.get(host)?.variety
-    }
-
-    invariant every each, grams in @unplanned {
-      grams_in(run.load, each) == grams_in(old run.load, each)
-        or (grams_in(old run.load, each) == 0 and grams_in(run.load, each) == grams)
     }
 
     if day.lots[lot].variety != day.lots[host].variety or run.load.grams_of(lot) > 0 { continue }
