@@ -19,11 +19,50 @@ expect_text() {
   grep -qF -- "$2" "$1" || { echo "expected '$2' in $1, but got: $(cat "$1")"; exit 1; }
 }
 
+wait_for_text() {
+  for _ in $(seq 300); do
+    if grep -qF -- "$2" "$1"; then return; fi
+    sleep 0.1
+  done
+  expect_text "$1" "$2"
+}
+
 expect_exit 0 "$PROGRAM" plan "$examples/day.json"
-expect_text out Ridge
+expect_text out 'Holding 300 kg of Hollow'
+
+expect_exit 0 "$PROGRAM" rehearse "$examples/day.json" < "$examples/crew.txt"
+diff "$examples/transcript.txt" out
 
 expect_exit 2 "$PROGRAM" plan missing
 expect_text err 'no such file or folder'
 
 expect_exit 0 "$PROGRAM" --help
 expect_text out usage
+
+# A day on the real clock, with no shortest fermentation and plenty of water. Hollow was picked too
+# long ago, so the day doesn't wait for it. The worker is killed partway through.
+now=$(date -u +%Y-%m-%dT%H:%M:00Z)
+sed -E -e 's/"(opens|picked)": "[^"]*"/"\1": "NOW"/' -e '/Hollow/s/NOW/2020-01-01T00:00:00Z/' \
+  -e "s/NOW/$now/; s/16h/0m/; s/2000,/9000,/; s/1500/9000/" "$examples/day.json" > day.json
+mkfifo crew
+: > first
+"$PROGRAM" run day.json today < crew > first &
+worker=$!
+exec 3> crew
+echo 'pulped 1' >&3
+wait_for_text first 'Then type: pulped 2'
+
+expect_exit 2 "$PROGRAM" run day.json today < /dev/null
+expect_text err 'another wetmill is using that folder'
+expect_exit 0 "$PROGRAM" record today
+expect_text out 'Record so far'
+
+kill -9 "$worker"
+wait "$worker" || true
+printf '%s\n' 'washed 1' 'pulped 2' 'washed 2' 'pulped 3' 'washed 3' \
+  'spread 1' 'spread 2' 'spread 3' > rest
+expect_exit 0 "$PROGRAM" run day.json today < rest
+expect_text out 'Still open since'
+expect_text out 'Final record'
+expect_text out 'Overlong fermentation: none'
+expect_text out '300 kg not pulped: past the limit for pulping'
