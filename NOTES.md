@@ -13,3 +13,20 @@
 4. No tank is filled beyond its size, or filled again before it has been washed out.
 5. Coffee isn't sent to be washed before the farmer's shortest fermentation, and the record shows every fermentation that ran past the longest.
 6. No task that was issued, and no confirmation that was acknowledged, is forgotten after a power cut.
+
+## Other rules
+- Time goes in whole minutes. A task's minutes and litres are rounded up.
+- Fermentation runs from the confirmation of pulping to the confirmation of washing. Exactly the longest time isn't overlong.
+- Varieties are the same only if they're spelled exactly alike. Two lots, tanks or beds can't have names that differ only in case.
+- Lots that have been begun are planned first, then the rest in order of picking. A held lot doesn't block later ones. The planner takes the first arrangement that works, so it may hold a lot that a cleverer one would fit.
+- A portion goes to the empty tank that takes the most of it, and of those the smallest. No batch is larger than one reservoir can pulp or wash, or than can be washed between the two limits on fermentation.
+- Lots of one variety share a tank only if they're pulped together, and the one that joins has been picked and fits whole.
+- Beds fill in the order that they're listed, and none is freed during the day.
+- A task's water has to be in the reservoir when it's issued, and is subtracted when it's confirmed. So a `water` reading during a task is taken to include that task's water.
+- Batches are washed oldest first. One that will be overlong anyway gives way to those that can be saved, if that leaves fewer unwashed, or else fewer overlong minutes in all.
+- While a batch in a tank has no water in sight, or will be overlong for want of it, nothing more is pulped, not even the rest of a divided lot. Water more than 30 days off isn't in sight.
+- An issued task is never withdrawn. An overdue one gets a reminder every 30 minutes.
+- The day ends when every batch is spread, and every lot has been pulped or has passed its limit for pulping. The record gives the reason that first put a lot on its last hold.
+- A day's file can't be changed once its folder has been started.
+- If the clock is set back, the mill's time stands still until it catches up.
+- To keep the arithmetic exact, a weight is at most a million tonnes, a volume a billion litres, a machine's use of water a million litres a tonne, and a timing limit 30 days.
