@@ -40,10 +40,15 @@ pub fn run(take day: Day, folder: Path) -> Bool {
 
 fn open(take day: Day, folder: Path) -> Worker {
   now = this_minute()
-  var state = store.load(folder) else Worker.new(day, now)
-  if state.mill.day != day { fail CannotRun.other_day }
-  if state.is_finished() { return state }
+  saved = store.load(folder)
+  if saved is some(earlier) {
+    if earlier.mill.day != day { fail CannotRun.other_day }
+    if earlier.is_finished() { return earlier }
+  }
 
+  // A new day takes its first step even if it's already too late to pulp, since that's what gives
+  // each lot its reason for being left.
+  var state = saved else Worker.new(day, now)
   said = state.begin(now)
   publish(folder, state, said)
   state

@@ -125,6 +125,30 @@ test "a clock that's behind is pointed out" {
   })
 }
 
+test "a day that's first started after every limit for pulping is saved, and says why" {
+  with_tool(() => {
+    move_clock(each(7h, 24h))  // The last lot's limit is 7 hours after the opening.
+    first = run_command("run day.json today")
+    expect first.exit_code == 0 and first.stdout.contains("Final record")
+    expect first.stdout.count("not pulped: past the limit for pulping") == 4
+
+    power_loss()
+    final = run_command("record today")
+    expect final.stdout.starts_with("Final record") and first.stdout.ends_with(final.stdout)
+    expect run_command("run day.json today") == final
+  })
+}
+
+test "a day whose limits pass while the worker is stopped keeps the reasons that it gave" {
+  with_tool(() => {
+    write_file("day.json", day_file.replace("1500", "0").replace(": 120", ": 0"))
+    expect run_command("run day.json today").exit_code == 3
+    move_clock(24h)
+    second = run_command("run day.json today")
+    expect second.exit_code == 0 and second.stdout.count("not pulped: not enough water") == 4
+  })
+}
+
 test "a folder with another day, a damaged one or none is refused, and left as it is" {
   with_tool(() => {
     expect run_command("record today")
