@@ -16,8 +16,24 @@ pub table CannotRun | reason: LogLine {
 
 type Event = typed(Text) | minute_passed | input_ended | input_failed(io.Error)
 
+// Whether each step that had anything to say has been followed by a save that succeeded. Any other
+// step changed only the time, as `Worker.step` claims.
+spec fn is_all_saved() -> Bool {
+  after Worker.step returned said { said.is_empty() or store.save returned _ }
+}
+
 // Starts the day, or carries on with it. Returns whether it was finished before the input ended.
 pub fn run(take day: Day, folder: Path) -> Bool {
+  // Nothing is printed until the state that the latest step left has been saved in the folder.
+  claim before io.write_stdout(_) { is_all_saved() }
+  claim before store.save(place, saved) {
+    identical(place, folder) and last Worker.step(stepped) returned _ and identical(saved, stepped)
+  }
+
+  // There's no other way to speak, or to change the saved day.
+  claim never uses Stdout except [io.write_stdout]
+  claim never uses files except [files.read, io.make_folders, io.lock, store.save]
+
   io.make_folders(folder)
   _lock = io.lock("{folder}/", 0s) catch io.Error { reason: :busy, .. } { fail CannotRun.in_use }
 

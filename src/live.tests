@@ -72,11 +72,49 @@ test "after a power cut, open tasks are repeated and not issued again" {
   })
 }
 
+// Cuts the power as soon as the worker has said `text`, and returns what a new one then shows.
+fn shown_after_power_cut(process: HostProcess, text: Str) -> Text {
+  expect says(process, text)
+  power_loss()
+  run_command("run day.json today").stdout + run_command("record today").stdout
+}
+
+test "every kind of report outlasts a power cut that comes just after it's acknowledged" {
+  (line, answer, trace) = each(
+    ("pulped 3", "Batch 3 was pulped", "pulped Mar 02 06:00, still in the tank"),
+    ("washed 2", "Batch 2 was washed", "Still open since Mar 02 06:00: SPREAD 262.5 kg"),
+    ("spread 1", "Batch 1 was spread", "batch spread Mar 02 06:00 on Patio (400 kg)"),
+    ("water 1999", "The reservoir has 1999 L", "with 1999 L of water"),
+    ("spring 121", "The spring gives 121 L", "a spring of 121 L"),
+  )
+  with_tool(() => {
+    expect run_command("run day.json today", input: "pulped 1\npulped 2\n").exit_code == 3
+    move_clock(16h)
+    process = start_day()
+    process.type_text("washed 1\n")
+    expect says(process, "Then type: washed 2")
+
+    process.type_text("{line}\n")
+    expect shown_after_power_cut(process, answer).contains(trace)
+  })
+}
+
+test "a task that the clock brings outlasts a power cut" {
+  with_tool(() => {
+    process = start_day()
+    process.type_text("pulped 1\n")
+    expect says(process, "Batch 1 was pulped")
+    move_clock(16h)
+    expect shown_after_power_cut(process, "Then type: washed 1")
+      .starts_with("Still open since Mar 02 06:00: WASH 400 kg of Ridge")
+  })
+}
+
 test "whatever fails, all that the crew was told has been saved" {
   with_tool(() => {
     var told = ""
     simulate(() => {
-      told = run_command("run day.json today", input: "pulped 1\npulped 2\n").stdout
+      told = run_command("run day.json today", input: "pulped 1\npulped 2\nspring 121\n").stdout
     })
 
     power_loss()
@@ -87,7 +125,11 @@ test "whatever fails, all that the crew was told has been saved" {
     }
 
     expect saved.count("still in the tank") >= told.count("was pulped")
-    expect run_command("run day.json today").exit_code == 3
+    restarted = run_command("run day.json today")
+    expect restarted.exit_code == 3
+    if told.contains("The spring gives 121 L") {
+      expect restarted.stdout.contains("spring of 121 L")
+    }
   })
 }
 

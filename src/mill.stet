@@ -117,6 +117,18 @@ pub fn Mill.new(take day: Day, now: Minute) -> Mill {
   Mill { day, now, reservoir, unpulped }
 }
 
+// Whether time has passed, the spring has run, and nothing else has happened.
+pub spec fn Mill.has_only_waited_since(self, before: Mill) -> Bool {
+  was = before.reservoir
+  @day == before.day
+    and @unpulped == before.unpulped
+    and @batches == before.batches
+    and @now >= before.now
+    and @reservoir.capacity == was.capacity
+    and @reservoir.spring == was.spring
+    and @reservoir.drops == min(was.drops + was.spring * (@now - before.now), was.capacity * 60)
+}
+
 // The mill's time stands still while a clock that was set back catches up.
 pub fn Mill.advance_to(edit self, time: Minute) {
   if time <= @now { return }

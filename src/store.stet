@@ -12,4 +12,11 @@ pub fn load(folder: Path) -> Worker? {
   json.decode<Worker>(saved) catch e { fail Damaged { reason: "{e}" } }
 }
 
-pub fn save(folder: Path, state: Worker) { io.save("{folder}/state.json", json.encode(state)) }
+pub fn save(folder: Path, state: Worker) {
+  // It only succeeds once the state is on the disk, in a form that reads back as it was.
+  claim if succeeds {
+    any io.save(_, contents, durable) returned _ { durable and json.spells(contents, state) }
+  }
+
+  io.save("{folder}/state.json", json.encode(state))
+}

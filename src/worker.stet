@@ -38,6 +38,10 @@ pub fn Worker.is_finished(self) -> Bool {
 // Moves on to `time`, takes in a line if the crew typed one, and issues the tasks that are due.
 // Returns what to tell the crew, which is never empty if anything but the time has changed.
 pub fn Worker.step(edit self, time: Minute, line: Str? = none) -> Text {
+  claim if result.is_empty() {
+    @held == old @held and @mill.has_only_waited_since(old @mill)
+  }
+
   var said = ""
   since = @mill.now
   @mill.advance_to(time)
@@ -66,10 +70,14 @@ pub fn Worker.begin(edit self, time: Minute) -> Text {
 }
 
 fn Worker.say(self, edit said: Text, message: Str) {
+  claim not said.is_empty()
+
   said += "[{@mill.day.clock(@mill.now)}] {message}\n"
 }
 
 fn Worker.hear(edit self, line: Str, edit said: Text) {
+  claim if said.is_empty() { identical(self, old self) }
+
   report = reports.parse(line) else return @say(edit said, "Not understood. {reports.help}")
   before = washing.rota(@mill).turns
   @apply(report, edit said) catch refusal { return @say(edit said, "Refused: {refusal.reason}.") }
@@ -79,6 +87,8 @@ fn Worker.hear(edit self, line: Str, edit said: Text) {
 // Tells of every turn that news of the water has moved. Nearly every confirmation shifts the later
 // turns by some minutes, so after one, it only tells of those that fall into trouble or out of it.
 fn Worker.announce_turns(self, before: [Turn], report: Report, edit said: Text) {
+  claim if said.is_empty() { (old said).is_empty() }
+
   for turn in washing.rota(@mill).turns {
     was = before.first_where(earlier => earlier.batch == turn.batch) else continue
     is_news = match report {
@@ -97,6 +107,8 @@ fn Worker.announce_turns(self, before: [Turn], report: Report, edit said: Text) 
 }
 
 fn Worker.announce_holds(edit self, plan: Plan, edit said: Text) {
+  claim if said.is_empty() { (old said).is_empty() and identical(self, old self) }
+
   for lot, hold in plan.holds {
     is_final = @mill.now >= @mill.day.pulp_by(lot)
     held = hold.map(why => Held { why: @held[lot]?.why else why, is_final })
@@ -111,6 +123,8 @@ fn Worker.announce_holds(edit self, plan: Plan, edit said: Text) {
 }
 
 fn Worker.apply(edit self, report: Report, edit said: Text) {
+  claim if fails or said.is_empty() { identical(self, old self) }
+
   match report {
     :done(work, batch, clock) => @confirm(work, batch, clock, edit said)
     :water(litres) => {
@@ -143,6 +157,8 @@ fn Worker.confirm(edit self, work: Work, batch: Size, clock: time.TimeOfDay?, ed
 // The plan expects open tasks to end on time, but a machine or a tank is only used again once the
 // crew has confirmed that it's free.
 fn Worker.issue_tasks(edit self, edit said: Text) {
+  claim if said.is_empty() { (old said).is_empty() and identical(self, old self) }
+
   var plan = planner.plan(@mill)
   if plan.turns.first_where(turn => turn.slot?.start == @mill.now) is some(turn) {
     if not @mill.is_busy_with(:wash) and @mill.batches[turn.batch].stage is :fermenting(_) {
