@@ -109,7 +109,27 @@ pub type Mill {
     }
   }
 
+  // No task is withdrawn, and no confirmed time is changed.
+  claim every method {
+    @day == old @day and @batches.size >= old @batches.size and every index, was in old @batches {
+      @batches[index].load == was.load and follows_from(@batches[index].stage, was.stage)
+    }
+  }
+
 pub Mill is Json
+
+// Whether a stage is the same as before, or is the next one and keeps the confirmed times.
+spec fn follows_from(stage: Stage, before: Stage) -> Bool {
+  stage == before or match (before, stage) {
+    (:pulping(issued), :fermenting(pulped)) => pulped >= issued
+    (:fermenting(pulped), :washing(kept, _)) => kept == pulped
+    (:washing(pulped, issued), :spreading(kept, washed)) => kept == pulped and washed >= issued
+    (:spreading(pulped, washed), :drying(kept, also_kept, spread)) => {
+      kept == pulped and also_kept == washed and spread >= washed
+    }
+    else => false
+  }
+}
 
 pub fn Mill.new(take day: Day, now: Minute) -> Mill {
   reservoir = Reservoir.new(day.water)
@@ -190,6 +210,25 @@ pub fn Mill.start_washing(edit self, batch: Size) {
 pub fn Mill.confirm(edit self, batch: Size, work: Work, at: Minute) {
   require at <= @now
   claim if fails { identical(self, old self) }
+
+  // It's accepted just when that task was open at that time, and then only that batch moves on.
+  claim succeeds
+    == (old @batches.get(batch) is some(was) and match was.stage {
+      :pulping(issued) => work is :pulp and issued <= at
+      :washing(_, issued) => work is :wash and issued <= at
+      :spreading(_, washed) => work is :spread and washed <= at
+      :fermenting(_) | :drying(_, _, _) => false
+    })
+
+  claim if succeeds {
+    @batches == (old @batches).with_item_at(batch, @batches[batch])
+      and match @batches[batch].stage {
+        :fermenting(pulped) => work is :pulp and pulped == at
+        :spreading(_, washed) => work is :wash and washed == at
+        :drying(_, _, spread) => work is :spread and spread == at
+        :pulping(_) | :washing(_, _) => false
+      }
+  }
 
   if batch >= @batches.size { fail Refusal.no_such_batch }
   task = @batches[batch].open_task() else fail Refusal.not_awaited
