@@ -61,16 +61,29 @@ pub fn Day.minutes_since(self, shown: time.TimeOfDay, now: Minute) -> Int {
   (now + @utc_offset - shown.hour * 60 - shown.minute).floor_mod(minutes_per_day)
 }
 
+// How much lies on a bed once `total` grams have been given out. The beds before it fill first.
+pub spec fn Day.grams_on_bed(self, bed: Int, total: Int) -> Int {
+  if bed < 0 or bed >= @beds.size { return 0 }
+  min(max(total - @beds[..bed].sum(earlier => earlier.grams), 0), @beds[bed].grams)
+}
+
 // The beds are filled in order. Returns the grams that each gets of a batch, when `taken` grams
 // have been given out before it.
 pub fn Day.bed_shares(self, taken: Size, grams: Size) -> List<Int> {
   claim result.size == @beds.size
   claim if taken + grams <= @beds.sum(bed => bed.grams) { result.sum() == grams }
+  claim every bed, share in result {
+    share == @grams_on_bed(bed, taken + grams) - @grams_on_bed(bed, taken)
+  }
 
   var shares = List<Int>(), to_skip: Int = taken, left: Int = grams
   for index, bed in @beds {
     invariant shares.size == index and shares.sum() + left == grams and to_skip >= 0 and left >= 0
     invariant to_skip + left == max(taken + grams - @beds[..index].sum(each => each.grams), 0)
+    invariant to_skip == max(taken - @beds[..index].sum(each => each.grams), 0)
+    invariant every done, given in shares {
+      given == @grams_on_bed(done, taken + grams) - @grams_on_bed(done, taken)
+    }
 
     skipped = min(to_skip, bed.grams)
     share = min(left, bed.grams - skipped)

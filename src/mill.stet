@@ -168,6 +168,42 @@ pub fn Mill.free_drying_grams(self) -> Int {
   @day.drying_grams() - @batches.sum(batch => batch.load.grams())
 }
 
+// What a batch puts on a bed. The batches take their places in the order that they were pulped.
+pub spec fn Mill.bed_share(self, batch: Int, bed: Int) -> Int {
+  @day.grams_on_bed(bed, @grams_before(batch + 1)) - @day.grams_on_bed(bed, @grams_before(batch))
+}
+
+spec fn Mill.grams_before(self, batch: Int) -> Int {
+  if batch < 0 or batch > @batches.size { return 0 }
+  @batches[..batch].sum(earlier => earlier.load.portions.sum(portion => portion.grams))
+}
+
+// The grams of a batch that go on each bed.
+pub fn Mill.bed_shares(self, batch: Size) -> List<Int> {
+  claim result.size == @day.beds.size
+  claim every bed, share in result { share >= 0 and share == @bed_share(batch, bed) }
+  claim result.sum() == @batches[batch].load.portions.sum(portion => portion.grams)
+
+  taken = @batches[..batch].sum(earlier => earlier.load.grams())
+  @day.bed_shares(taken, @batches[batch].load.grams())
+}
+
+// However many batches are spread, no bed gets more from them all than it holds.
+pub proof fn no_bed_is_overfilled(mill: Mill, bed: Int, count: Int) {
+  require 0 <= bed < mill.day.beds.size, 0 <= count <= mill.batches.size
+  claim range_list(0, count).sum(batch => mill.bed_share(batch, bed)) <= mill.day.beds[bed].grams
+
+  shares_add_up(mill, bed, count)
+}
+
+proof fn shares_add_up(mill: Mill, bed: Int, count: Int) {
+  require 0 <= count <= mill.batches.size
+  claim range_list(0, count).sum(batch => mill.bed_share(batch, bed))
+    == mill.day.grams_on_bed(bed, mill.grams_before(count))
+
+  if count > 0 { shares_add_up(mill, bed, count - 1) }
+}
+
 pub fn Mill.is_busy_with(self, work: Work) -> Bool {
   @batches.any(batch => batch.open_task()?.work == work)
 }

@@ -66,6 +66,7 @@ type Farm {
   pulped_at: Map<Int, Int> = Map(),
   washed_at: Map<Int, Int> = Map(),
   full_tanks: Set<Int> = Set(),
+  on_beds: Map<Text, Int> = Map(),
   delay: Int = 0,  // how much longer than expected a task takes
 }
 
@@ -81,15 +82,32 @@ fn Farm.step(edit self, line: Str? = none) {
     reply = order.cut_text("Then type: ").1 else continue
     (word, some(number)) = reply.cut(' ') else panic("a reply has two words")
     work = Work.all.first_where(each => each.confirmation == word) else panic("it names a task")
-    @begin(work, number.to_int() else panic("it has a number"))
+    @begin(work, number.to_int() else panic("it has a number"), order)
   }
 }
 
+// Reads the beds' shares from the order as the crew would, and returns their total.
+fn Farm.spread(edit self, order: Str) -> Int {
+  var total = 0
+  for bed in @worker.mill.day.beds {
+    rest = order.cut_text(" {bed.name} (").1 else continue
+    (kilos, decimals) = rest.cut(' ').0.cut('.')
+    grams = "{kilos}{(decimals else "").pad_end(3, '0')}".to_int() else panic("it's a weight")
+    edit on_bed = @on_beds.get_or_insert(bed.name, 0)
+    on_bed += grams
+    expect on_bed <= bed.grams
+    total += grams
+  }
+
+  total
+}
+
 // Checks that a task can really be done.
-fn Farm.begin(edit self, work: Work, batch: Int) {
+fn Farm.begin(edit self, work: Work, batch: Int, order: Str) {
   (day, load) = (@worker.mill.day, @worker.mill.batches[batch - 1].load)
   grams = load.portions.sum(portion => portion.grams)
   if work is :spread {
+    expect @spread(order) == grams
     return @jobs.push(Job { work, batch, ends: @now + 1, litres: 0 })
   }
 

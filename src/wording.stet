@@ -14,9 +14,8 @@ pub fn contents(mill: Mill, load: Load) -> Text {
 
 // As in "Patio (200 kg), Roof (152.5 kg)".
 pub fn beds(mill: Mill, batch: Size) -> Text {
-  taken = mill.batches[..batch].sum(earlier => earlier.load.grams())
   var parts = List<Text>()
-  for bed, grams in mill.day.bed_shares(taken, mill.batches[batch].load.grams()) {
+  for bed, grams in mill.bed_shares(batch) {
     if grams > 0 { parts.push("{mill.day.beds[bed].name} ({weight(grams)})") }
   }
 
