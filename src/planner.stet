@@ -104,7 +104,18 @@ pub fn plan(mill: Mill) -> Plan {
 }
 
 // Lots that have been begun come first, and then those that were picked first.
+spec fn may_go_before(mill: Mill, one: Int, other: Int) -> Bool {
+  (some(first), some(second)) = (mill.day.lots.get(one), mill.day.lots.get(other)) else return false
+  (is_first_begun, is_second_begun) =
+    (mill.unpulped[one] < first.grams, mill.unpulped[other] < second.grams)
+  if is_first_begun == is_second_begun { first.picked <= second.picked } else { is_first_begun }
+}
+
 fn lots_in_order(mill: Mill) -> List<Size> {
+  claim every later, lot in result {
+    every earlier in 0..later { may_go_before(mill, result[earlier], lot) }
+  }
+
   claim every lot in 0..mill.day.lots.size { result.has(lot) }
   claim every lot in result { lot < mill.day.lots.size }
 

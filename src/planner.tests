@@ -1,3 +1,4 @@
+import ./day { Place }
 import ./samples { day_with }
 
 fn first_plan(day: Day) -> Plan { plan(Mill.new(day, 0)) }
@@ -116,4 +117,23 @@ test "a tank isn't kept waiting for a lot that hasn't been picked" {
   var day = day_with([("a", 1000), ("a", 1000)])
   day.lots[1].picked = 1
   expect first_plan(day).lots_by_run() == [[0], [1]]
+}
+
+// Pulps part of a lot, as if the rest had then been held.
+fn Mill.begin_lot(edit self, lot: Size, grams: Grams) {
+  @start_pulping(Load { tank: @batches.size, portions: [Portion { lot, grams }] })
+  @confirm(@batches.size - 1, :pulp, @now)
+}
+
+test "the rest of a lot that has been begun goes before a lot that was picked earlier" {
+  var day = day_with([("a", 100_000), ("b", 200_000)])
+  day.lots[1].picked = 10
+  var mill = Mill.new(day, 10)
+  mill.begin_lot(1, 100_000)
+  expect plan(mill).lots_by_run() == [[1], [0]]
+
+  day.beds = [Place { name: "B", grams: 299_999 }]
+  mill = Mill.new(day, 10)
+  mill.begin_lot(1, 100_000)
+  expect plan(mill).holds == [:drying_space, none]
 }
