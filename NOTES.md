@@ -20,7 +20,7 @@
 - Varieties are the same only if they're spelled exactly alike. Two lots, tanks or beds can't have names that differ only in case.
 - Lots that have been begun are planned first, then the rest in order of picking. A held lot doesn't block later ones. The planner takes the first arrangement that works, so it may hold a lot that a cleverer one would fit.
 - A portion goes to the empty tank that takes the most of it, and of those the smallest. No batch is larger than one reservoir can pulp or wash, or than can be washed between the two limits on fermentation.
-- Lots of one variety share a tank only if they're pulped together, and the one that joins has been picked and fits whole.
+- Lots of one variety share a tank only if they're pulped together, and the one that joins has been picked and fits whole. Joining can take a lot ahead of one that was picked earlier, but never takes a new lot ahead of a begun one that's still to be planned.
 - Beds fill in the order that they're listed, and none is freed during the day.
 - A task's water has to be in the reservoir when it's issued, and is subtracted when it's confirmed. So a `water` reading during a task is taken to include that task's water.
 - Batches are washed oldest first. One that will be overlong anyway gives way to those that can be saved, if that leaves fewer unwashed, or else fewer overlong minutes in all.

@@ -122,8 +122,10 @@ fn lots_in_order(mill: Mill) -> List<Size> {
   lots = mill.day.lots
   List
     .filled_by(lots.size, lot => Size(lot))
-    .sorted_by(lot => (mill.unpulped[lot] == lots[lot].grams, lots[lot].picked))
+    .sorted_by(lot => (not is_begun(mill, lot), lots[lot].picked))
 }
+
+fn is_begun(mill: Mill, lot: Size) -> Bool { mill.unpulped[lot] < mill.day.lots[lot].grams }
 
 fn tanks_free_at(mill: Mill, turns: [Turn]) -> List<Int> {
   var free_at = List.filled(mill.day.tanks.size, Int(mill.now))
@@ -195,7 +197,7 @@ fn Draft.with_lot(self, mill: Mill, lot: Size) -> Draft? {
 }
 
 // Fills the room that a lot's last portion leaves with other lots of its variety. Each has to fit
-// whole, and mustn't put off the pulping.
+// whole, and mustn't put off the pulping, or get ahead of a begun lot that's still to be planned.
 fn Draft.topped_up(self, mill: Mill, host: Size, take run: Run) -> Run {
   proved require @is_portion_of(run.load, host)
   claim is_unmixed(mill.day, result.load)
@@ -207,7 +209,10 @@ fn Draft.topped_up(self, mill: Mill, host: Size, take run: Run) -> Run {
   day = mill.day
   room = min(min(day.tanks[run.load.tank].grams, @largest_batch), @drying_grams)
   start = run.pulp.start
-  for lot in lots_in_order(mill) {
+  order = lots_in_order(mill)
+  position = order.find(host) else panic("every lot is in the order")
+  begun_later = order[position + 1..].filter(lot => is_begun(mill, lot) and @unplanned[lot] > 0)
+  for lot in order {
     invariant every portion in run.load.portions {
       day.lots.get(portion.lot)?.variety == day.lots.get(host)?.variety
     }
@@ -215,6 +220,7 @@ fn Draft.topped_up(self, mill: Mill, host: Size, take run: Run) -> Run {
     if day.lots[lot].variety != day.lots[host].variety or run.load.grams_of(lot) > 0 { continue }
     grams = Grams.of(@unplanned[lot]) else continue
     if day.lots[lot].picked > start or run.load.grams() + grams > room { continue }
+    if not is_begun(mill, lot) and begun_later.any(other => run.load.grams_of(other) == 0) { break }
 
     var load = copy run.load
     load.portions.push(Portion { lot, grams })

@@ -137,3 +137,47 @@ test "the rest of a lot that has been begun goes before a lot that was picked ea
   mill.begin_lot(1, 100_000)
   expect plan(mill).holds == [:drying_space, none]
 }
+
+test "a new lot doesn't share a tank to get ahead of one that has been begun" {
+  var day = day_with([("a", 100_000), ("b", 100_000), ("a", 50_000)])
+  day.tanks.push(Place { name: "T4", grams: 250_000 })
+  day.beds = [Place { name: "B", grams: 249_999 }]
+  var mill = Mill.new(day, 0)
+  mill.begin_lot(0, 50_000)
+  mill.begin_lot(1, 50_000)
+  expect plan(mill).holds == [none, none, :drying_space]
+}
+
+test "a begun lot that's held doesn't stop others from sharing a tank" {
+  var mill = Mill.new(day_with([("a", 2_000_000), ("b", 1000), ("b", 1000)]), 0)
+  mill.begin_lot(0, 1000)
+  expect plan(mill).lots_by_run() == [[1, 2]]
+}
+
+type Few = Int where 0 <= it <= 4
+
+test "new lots never cost a begun one its place in the plan" (
+  lots: [(Few, Few, Bool); 5],
+  drying: Few,
+  litres: Few,
+) {
+  var day = day_with(lots.map(((size, _, is_b)) => {
+    (if is_b { "b" } else { "a" }, Grams(20_000 + size * 10_000))
+  }))
+
+  for index, (_, picked, _) in lots { day.lots[index].picked = picked }
+  day.tanks = List.filled_by(6, index => Place { name: "T{index}", grams: 100_000 })
+  day.beds = [Place { name: "B", grams: 60_000 + drying * 30_000 }]
+  day.water.litres = 180 + litres * 90
+  day.water.spring_litres_per_hour = 0
+
+  var with_new = Mill.new(day, 5), alone = Mill.new(Day { ..day, lots: day.lots[..3] }, 5)
+  for lot in 0..3 {
+    with_new.begin_lot(lot, 10_000)
+    alone.begin_lot(lot, 10_000)
+  }
+
+  for lot, hold in plan(alone).holds {
+    if hold is none { expect plan(with_new).holds[lot] is none }
+  }
+}
