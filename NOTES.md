@@ -24,7 +24,7 @@
 - Beds fill in the order that they're listed, and none is freed during the day.
 - A task's water has to be in the reservoir when it's issued, and is subtracted when it's confirmed. So a `water` reading during a task is taken to include that task's water.
 - Batches are washed oldest first. One that will be overlong anyway gives way to those that can be saved, if that leaves fewer unwashed, or else fewer overlong minutes in all.
-- While a batch in a tank has no water in sight, or will be overlong for want of it, nothing more is pulped, not even the rest of a divided lot. Water more than 30 days off isn't in sight.
+- While a batch in a tank has no water in sight, or will be overlong for want of it, nothing more is pulped, not even the rest of a divided lot. That includes a batch that's made later by another's wait for water. Water more than 30 days off isn't in sight.
 - An issued task is never withdrawn. An overdue one gets a reminder every 30 minutes.
 - The day ends when every batch is spread, and every lot has been pulped or has passed its limit for pulping. The record gives the reason that first put a lot on its last hold.
 - A day that's first run after every lot's limit for pulping is saved as finished, with each lot left as past that limit.

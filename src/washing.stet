@@ -15,20 +15,31 @@ pub fn Turn.minutes_over(self) -> Int? { max((try @slot).end - @limit, 0) }
 pub data Rota {
   turns: List<Turn> = [],
   timetable: Timetable,
-  // Whether some batch has no turn, or waits for water until it's overlong.
+  // Whether some batch has no turn, or will be overlong for want of water.
   is_short_of_water: Bool = false,
 }
 
 data Waiting { batch: Size, grams: Int, ready: Int, limit: Int }
 
+pub fn rota(mill: Mill) -> Rota {
+  (queue, under_way) = (waiting_batches(mill), Timetable.new(mill))
+  var best = least_harmful(queue, under_way)
+
+  // A batch that only waits for the washer may be behind one that waited for water.
+  if best.harm() != (0, 0) and not best.is_short_of_water {
+    best.is_short_of_water = least_harmful(queue, under_way.needing_no_water()).harm() < best.harm()
+  }
+
+  best
+}
+
 // Batches are washed oldest first. But one that will be overlong anyway gives way to those that
 // can still be saved, if that does less harm in all.
-pub fn rota(mill: Mill) -> Rota {
-  queue = waiting_batches(mill)
-  oldest_first = book_all(mill, queue, late_ones_last: false)
+fn least_harmful(queue: [Waiting], under_way: Timetable) -> Rota {
+  oldest_first = book_all(queue, under_way, late_ones_last: false)
   if oldest_first.harm() == (0, 0) { return oldest_first }
 
-  savable_first = book_all(mill, queue, late_ones_last: true)
+  savable_first = book_all(queue, under_way, late_ones_last: true)
   if savable_first.harm() < oldest_first.harm() { savable_first } else { oldest_first }
 }
 
@@ -55,8 +66,8 @@ fn waiting_batches(mill: Mill) -> List<Waiting> {
   queue  // There's one pulper, so the batches are already oldest first.
 }
 
-fn book_all(mill: Mill, queue: [Waiting], late_ones_last: Bool) -> Rota {
-  var booked = Rota { timetable: Timetable.new(mill) }, put_off = List<Waiting>()
+fn book_all(queue: [Waiting], under_way: Timetable, late_ones_last: Bool) -> Rota {
+  var booked = Rota { timetable: under_way }, put_off = List<Waiting>()
   for waiting in queue {
     turn = booked.first_turn(waiting)
     if late_ones_last and turn.minutes_over() != 0 {

@@ -51,6 +51,17 @@ test "a batch that's just over its limit isn't made to wait for hours" {
   expect starts(mill) == [1200, 2370]
 }
 
+test "a batch that's made overlong by another's wait for water is short of water too" {
+  var mill = fermenting([400_000, 400_000], 0, 2400)
+  mill.advance_to(1140)
+  expect starts(mill) == [1140, 1170] and not rota(mill).is_short_of_water
+
+  // The first is still in time, and the second has its water as soon as the washer is free.
+  mill.set_water(600)
+  expect starts(mill) == [1145, 1175] and rota(mill).turns[1].minutes_over() == 5
+  expect rota(mill).is_short_of_water
+}
+
 test "an overdue washing holds the washer, which is no shortage of water" {
   var mill = fermenting([400_000, 400_000], 2000, 0)
   mill.advance_to(960)
