@@ -1,8 +1,10 @@
 // The one way to start pulping. The planner proposes, and this checks its plan from the weights up,
 // by sums and not by the planner's own forecast.
-import ./mill { Mill }
-import ./planner { Plan }
-import ./timetable { expected_end }
+import ./day { Machine }
+import ./mill { Load, Mill }
+import ./planner { Plan, Run }
+import ./timetable { Slot, expected_end }
+import ./washing { Turn }
 import ./water { Draw, Reservoir, drops_per_litre }
 
 pub fn pulp_first_run(edit mill: Mill, plan: Plan) {
@@ -13,55 +15,121 @@ pub fn pulp_first_run(edit mill: Mill, plan: Plan) {
 }
 
 // Whether the plan starts a run now, and has water and drying space for all that's left of each lot
-// in it, on top of the coffee that's already in tanks.
+// in it, on top of the coffee that's already in tanks. Water only counts if it comes in time.
 pub fn covers_first_run(mill: Mill, plan: Plan) -> Bool {
   first = plan.runs.first() else return false
-  promised = planned_draws(mill, plan) else return false
   first.pulp.start == mill.now
     and first.load.portions.all(portion => {
       plan.runs.sum(run => run.load.grams_of(portion.lot)) == mill.unpulped[portion.lot]
     })
     and plan.runs.sum(run => run.load.grams()) <= mill.free_drying_grams()
-    and has_water(mill.reservoir, mill.now, draws_under_way(mill), promised)
+    and has_water_in_time(mill, plan)
 }
 
-// Returns none if a batch that still has to be washed has no turn.
-fn planned_draws(mill: Mill, plan: Plan) -> List<Draw>? {
-  (pulper, washer) = (mill.day.pulper, mill.day.washer)
-  var draws = List<Draw>()
-  for index, batch in mill.batches {
-    if batch.stage is :pulping(_) | :fermenting(_) {
-      slot = try (try plan.turns.first_where(turn => turn.batch == index)).slot
-      litres = washer.litres_for(batch.load.grams())
-      draws.push(Draw { start: slot.start, end: slot.end, litres })
+fn has_water_in_time(mill: Mill, plan: Plan) -> Bool {
+  if not has_every_turn(mill, plan.turns) { return false }
+
+  (pulping, being_washed) = (pulping_under_way(mill), washing_under_way(mill))
+  (pulpings, washings) = (planned_pulpings(mill, plan), planned_washings(mill, plan))
+  at_washer = (being_washed + washings).sorted_by(draw => draw.start)
+  plan.runs.all(run => is_run_in_time(mill, run))
+    and plan.turns.all(turn => is_turn_in_time(mill, turn, at_washer))
+    and is_one_at_a_time(pulping, pulpings)
+    and is_one_at_a_time(being_washed, washings)
+    and has_water(mill.reservoir, mill.now, pulping + being_washed, pulpings + washings)
+}
+
+// Whether the batches that still have to be washed have a slot each, and no others do.
+fn has_every_turn(mill: Mill, turns: [Turn]) -> Bool {
+  turns.all(turn => turn.batch < mill.batches.size and turn.slot is not none)
+    and every index, batch in mill.batches {
+      turns.count(turn => turn.batch == index)
+        == if batch.stage is :pulping(_) | :fermenting(_) { 1 } else { 0 }
+    }
+}
+
+fn draw_of(machine: Machine, load: Load, slot: Slot) -> Draw {
+  Draw { start: slot.start, end: slot.end, litres: machine.litres_for(load.grams()) }
+}
+
+fn draw_under_way(machine: Machine, load: Load, issued: Int, now: Int) -> Draw {
+  end = expected_end(machine, load.grams(), issued, now)
+  draw_of(machine, load, Slot { start: issued, end })
+}
+
+fn pulping_under_way(mill: Mill) -> List<Draw> {
+  mill.batches.filter_map(batch => {
+    :pulping(issued) = batch.stage else return none
+    draw_under_way(mill.day.pulper, batch.load, issued, mill.now)
+  })
+}
+
+fn washing_under_way(mill: Mill) -> List<Draw> {
+  mill.batches.filter_map(batch => {
+    :washing(_, issued) = batch.stage else return none
+    draw_under_way(mill.day.washer, batch.load, issued, mill.now)
+  })
+}
+
+fn planned_pulpings(mill: Mill, plan: Plan) -> List<Draw> {
+  plan.runs.map(run => draw_of(mill.day.pulper, run.load, run.pulp))
+}
+
+fn planned_washings(mill: Mill, plan: Plan) -> List<Draw> {
+  turns = plan.turns.map(turn => {
+    slot = turn.slot else panic("every turn has a slot")
+    draw_of(mill.day.washer, mill.batches[turn.batch].load, slot)
+  })
+
+  turns + plan.runs.map(run => draw_of(mill.day.washer, run.load, run.wash))
+}
+
+fn is_run_in_time(mill: Mill, run: Run) -> Bool {
+  (day, grams) = (mill.day, run.load.grams())
+  run.pulp.start >= mill.now
+    and run.pulp.end == run.pulp.start + day.pulper.minutes_for(grams)
+    and run.wash.end == run.wash.start + day.washer.minutes_for(grams)
+    and run.wash.start >= run.pulp.end + day.limits.ferment_at_least
+    and run.wash.end <= run.pulp.end + day.limits.ferment_at_most - day.limits.spare
+}
+
+// A late crew can make a batch overlong, and that needn't stop the pulping. But then it mustn't be
+// waiting for water, so the washer has to have had no room for it any sooner.
+fn is_turn_in_time(mill: Mill, turn: Turn, at_washer: [Draw]) -> Bool {
+  slot = turn.slot else return false
+  (day, batch) = (mill.day, mill.batches[turn.batch])
+  pulped: Int = match batch.stage {
+    :pulping(issued) => expected_end(day.pulper, batch.load.grams(), issued, mill.now)
+    :fermenting(since) => since
+    :washing(_, _) | :spreading(_, _) | :drying(_, _, _) => return false
+  }
+
+  ready = max(pulped + day.limits.ferment_at_least, mill.now)
+  slot.start >= ready
+    and slot.end == slot.start + day.washer.minutes_for(batch.load.grams())
+    and (slot.end <= pulped + day.limits.ferment_at_most or is_first_room(slot, ready, at_washer))
+}
+
+// `bookings` are in order of their starts.
+fn is_first_room(slot: Slot, ready: Int, bookings: [Draw]) -> Bool {
+  var free_at = ready
+  for other in bookings {
+    if other.end <= slot.start and other.start < free_at + slot.end - slot.start {
+      free_at = max(free_at, other.end)
     }
   }
 
-  for run in plan.runs {
-    grams = run.load.grams()
-    draws.push(Draw { start: run.pulp.start, end: run.pulp.end, litres: pulper.litres_for(grams) })
-    draws.push(Draw { start: run.wash.start, end: run.wash.end, litres: washer.litres_for(grams) })
-  }
-
-  draws
+  free_at >= slot.start
 }
 
-fn draws_under_way(mill: Mill) -> List<Draw> {
-  var draws = List<Draw>()
-  for batch in mill.batches {
-    (machine, issued) = match batch.stage {
-      :pulping(since) => (mill.day.pulper, since)
-      :washing(_, since) => (mill.day.washer, since)
-      :fermenting(_) | :spreading(_, _) | :drying(_, _, _) => continue
-    }
-
-    grams = batch.load.grams()
-    end = expected_end(machine, grams, issued, mill.now)
-    draws.push(Draw { start: issued, end, litres: machine.litres_for(grams) })
+fn is_one_at_a_time(under_way: [Draw], planned: [Draw]) -> Bool {
+  every index, draw in planned {
+    under_way.all(other => is_apart(draw, other))
+      and planned[..index].all(other => is_apart(draw, other))
   }
-
-  draws
 }
+
+fn is_apart(one: Draw, other: Draw) -> Bool { one.end <= other.start or other.end <= one.start }
 
 // When a draw starts, those that have started can't have taken more than the present level and the
 // spring have provided. Nor can those that end after any earlier time have taken more than a full
