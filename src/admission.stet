@@ -1,5 +1,8 @@
 // The one way to start pulping. The planner proposes, and this checks its plan from the weights up,
 // by sums and not by the planner's own forecast.
+part proofs/admission
+
+import ./coverage { Task }
 import ./day { Machine }
 import ./mill { Load, Mill }
 import ./planner { Plan, Run }
@@ -131,23 +134,47 @@ fn is_one_at_a_time(under_way: [Draw], planned: [Draw]) -> Bool {
 
 fn is_apart(one: Draw, other: Draw) -> Bool { one.end <= other.start or other.end <= one.start }
 
+spec fn as_tasks(draws: [Draw]) -> [Task] {
+  draws.map(draw => Task { start: draw.start, end: draw.end, drops: draw.litres * 60 })
+}
+
+// Whether each promised draw finds its water in the reservoir as it starts.
+fn has_water(reservoir: Reservoir, now: Int, under_way: [Draw], promised: [Draw]) -> Bool {
+  proved require every draw in under_way + promised { draw.litres >= 0 and draw.start <= draw.end }
+  proved require every draw in promised { draw.start >= now }
+  claim if result {
+    every draw in promised {
+      draw.litres == 0
+        or coverage.is_supplied_at(reservoir, now, as_tasks(under_way + promised), draw.start)
+    }
+  }
+
+  latest_first = (under_way + promised).sorted_by(draw => -draw.end)
+  promised.all(draw => draw.litres == 0 or has_water_at(reservoir, now, latest_first, draw.start))
+}
+
 // When a draw starts, those that have started can't have taken more than the present level and the
 // spring have provided. Nor can those that end after any earlier time have taken more than a full
 // reservoir and what the spring has brought since.
-fn has_water(reservoir: Reservoir, now: Int, under_way: [Draw], promised: [Draw]) -> Bool {
-  latest_first = (under_way + promised).sorted_by(draw => -draw.end)
-  for draw in promised {
-    if draw.litres == 0 { continue }
-    var drops = 0
-    for other in latest_first {
-      if other.start > draw.start { continue }
-      drops += other.litres * drops_per_litre
-      refill = reservoir.spring * max(draw.start - other.end, 0)
-      if drops > reservoir.capacity * drops_per_litre + refill { return false }
-    }
-
-    if drops > reservoir.drops + reservoir.spring * (draw.start - now) { return false }
+fn has_water_at(reservoir: Reservoir, now: Int, latest_first: [Draw], minute: Int) -> Bool {
+  proved require now <= minute
+  proved require every draw in latest_first { draw.litres >= 0 and draw.start <= draw.end }
+  claim if result {
+    coverage.is_supplied_at(reservoir, now, as_tasks(latest_first), minute)
   }
 
+  var drops = 0
+  for index, draw in latest_first {
+    invariant drops == begun(as_tasks(latest_first[..index]), minute)
+    invariant fits_after_any_refill(reservoir, now, as_tasks(latest_first[..index]), minute)
+
+    if draw.start > minute { continue }
+    drops += draw.litres * drops_per_litre
+    refill = reservoir.spring * max(minute - draw.end, 0)
+    if drops > reservoir.capacity * drops_per_litre + refill { return false }
+  }
+
+  if drops > reservoir.drops + reservoir.spring * (minute - now) { return false }
+  proof level_keeps_up(reservoir, now, as_tasks(latest_first), minute, minute)
   true
 }
