@@ -6,12 +6,15 @@ import ./coverage { Task }
 import ./day { Machine }
 import ./mill { Load, Mill }
 import ./planner { Plan, Run }
-import ./timetable { Slot, expected_end }
+import ./timetable { Slot, Station, expected_end }
 import ./washing { Turn }
 import ./water { Draw, Reservoir, drops_per_litre }
 
 pub fn pulp_first_run(edit mill: Mill, plan: Plan) {
   require covers_first_run(mill, plan)
+  claim before Mill.start_pulping(state, load) {
+    coverage.admits_first_run(state, plan) and load == plan.runs[0].load
+  }
 
   // allow(slow-guard): this runs once for each batch.
   mill.start_pulping(plan.runs[0].load)
@@ -20,20 +23,32 @@ pub fn pulp_first_run(edit mill: Mill, plan: Plan) {
 // Whether the plan starts a run now, and has water and drying space for all that's left of each lot
 // in it, on top of the coffee that's already in tanks. Water only counts if it comes in time.
 pub fn covers_first_run(mill: Mill, plan: Plan) -> Bool {
+  claim if result { coverage.admits_first_run(mill, plan) }
+
   first = plan.runs.first() else return false
   first.pulp.start == mill.now
     and first.load.portions.all(portion => {
       plan.runs.sum(run => run.load.grams_of(portion.lot)) == mill.unpulped[portion.lot]
     })
-    and plan.runs.sum(run => run.load.grams()) <= mill.free_drying_grams()
+    and has_drying_space(mill, plan)
     and has_water_in_time(mill, plan)
 }
 
+fn has_drying_space(mill: Mill, plan: Plan) -> Bool {
+  claim result == coverage.has_drying_space(mill, plan)
+
+  plan.runs.sum(run => run.load.grams()) <= mill.free_drying_grams()
+}
+
 fn has_water_in_time(mill: Mill, plan: Plan) -> Bool {
+  claim if result { coverage.has_water(mill, plan) }
+
   if not has_every_turn(mill, plan.turns) { return false }
 
-  (pulping, being_washed) = (pulping_under_way(mill), washing_under_way(mill))
+  (pulping, being_washed) = (draws_under_way(mill, :pulper), draws_under_way(mill, :washer))
   (pulpings, washings) = (planned_pulpings(mill, plan), planned_washings(mill, plan))
+  prove as_tasks(pulping + being_washed + (pulpings + washings))
+    == as_tasks(pulping) + as_tasks(being_washed) + (as_tasks(pulpings) + as_tasks(washings))
   at_washer = (being_washed + washings).sorted_by(draw => draw.start)
   plan.runs.all(run => is_run_in_time(mill, run))
     and plan.turns.all(turn => is_turn_in_time(mill, turn, at_washer))
@@ -44,6 +59,8 @@ fn has_water_in_time(mill: Mill, plan: Plan) -> Bool {
 
 // Whether the batches that still have to be washed have a slot each, and no others do.
 fn has_every_turn(mill: Mill, turns: [Turn]) -> Bool {
+  claim if result { coverage.has_every_turn(mill, turns) }
+
   turns.all(turn => turn.batch < mill.batches.size and turn.slot is not none)
     and every index, batch in mill.batches {
       turns.count(turn => turn.batch == index)
@@ -55,30 +72,36 @@ fn draw_of(machine: Machine, load: Load, slot: Slot) -> Draw {
   Draw { start: slot.start, end: slot.end, litres: machine.litres_for(load.grams()) }
 }
 
-fn draw_under_way(machine: Machine, load: Load, issued: Int, now: Int) -> Draw {
-  end = expected_end(machine, load.grams(), issued, now)
-  draw_of(machine, load, Slot { start: issued, end })
-}
+fn draws_under_way(mill: Mill, station: Station) -> List<Draw> {
+  claim as_tasks(result) == coverage.under_way(mill, station, mill.batches)
+  claim every draw in result { draw.litres >= 0 and draw.start <= draw.end }
 
-fn pulping_under_way(mill: Mill) -> List<Draw> {
-  mill.batches.filter_map(batch => {
-    :pulping(issued) = batch.stage else return none
-    draw_under_way(mill.day.pulper, batch.load, issued, mill.now)
-  })
-}
+  var draws = List<Draw>()
+  for index, batch in mill.batches {
+    invariant as_tasks(draws) == coverage.under_way(mill, station, mill.batches[..index])
 
-fn washing_under_way(mill: Mill) -> List<Draw> {
-  mill.batches.filter_map(batch => {
-    :washing(_, issued) = batch.stage else return none
-    draw_under_way(mill.day.washer, batch.load, issued, mill.now)
-  })
+    (machine, issued) = match (station, batch.stage) {
+      (:pulper, :pulping(since)) => (mill.day.pulper, since)
+      (:washer, :washing(_, since)) => (mill.day.washer, since)
+      else => continue
+    }
+
+    end = expected_end(machine, batch.load.grams(), issued, mill.now)
+    draws.push(draw_of(machine, batch.load, Slot { start: issued, end }))
+  }
+
+  draws
 }
 
 fn planned_pulpings(mill: Mill, plan: Plan) -> List<Draw> {
+  claim as_tasks(result) == coverage.planned_pulpings(mill, plan)
+
   plan.runs.map(run => draw_of(mill.day.pulper, run.load, run.pulp))
 }
 
 fn planned_washings(mill: Mill, plan: Plan) -> List<Draw> {
+  claim as_tasks(result) == coverage.planned_washings(mill, plan)
+
   turns = plan.turns.map(turn => {
     slot = turn.slot else panic("every turn has a slot")
     draw_of(mill.day.washer, mill.batches[turn.batch].load, slot)
@@ -150,6 +173,13 @@ fn has_water(reservoir: Reservoir, now: Int, under_way: [Draw], promised: [Draw]
   }
 
   latest_first = (under_way + promised).sorted_by(draw => -draw.end)
+  prove every draw in promised {
+    coverage.is_supplied_at(reservoir, now, as_tasks(latest_first), draw.start)
+      == coverage.is_supplied_at(reservoir, now, as_tasks(under_way + promised), draw.start)
+  } by {
+    order_is_ignored(reservoir, now, latest_first, under_way + promised, draw.start)
+  }
+
   promised.all(draw => draw.litres == 0 or has_water_at(reservoir, now, latest_first, draw.start))
 }
 

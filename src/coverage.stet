@@ -1,9 +1,95 @@
-// What it means for a plan to have water for its tasks. These definitions are only for claims, and
-// share no code with the planner or with the check that's proved against them.
+// What it means for a plan to have water and drying space. These definitions are only for claims,
+// and share no code with the planner or with the check that's proved against them.
+import ./day { Machine }
+import ./mill { Batch, Load, Mill }
+import ./planner { Plan }
+import ./timetable { Station }
+import ./washing { Turn }
 import ./water { Reservoir }
+
+// The spec's rule for pulping.
+pub spec fn admits_first_run(mill: Mill, plan: Plan) -> Bool {
+  plan.runs.first() is some(first)
+    and first.pulp.start == mill.now
+    and has_whole_lots(mill, plan, first.load)
+    and has_drying_space(mill, plan)
+    and has_water(mill, plan)
+}
+
+// Whether the plan's runs hold all that's left of each lot in the load.
+spec fn has_whole_lots(mill: Mill, plan: Plan, load: Load) -> Bool {
+  every portion in load.portions {
+    mill.unpulped.get(portion.lot) is some(left)
+      and left == plan.runs.sum(run => {
+        run.load.portions.sum(part => if part.lot == portion.lot { part.grams } else { 0 })
+      })
+  }
+}
+
+// Whether the beds hold all that has been pulped, and all that's planned.
+pub spec fn has_drying_space(mill: Mill, plan: Plan) -> Bool {
+  mill.batches.sum(batch => weight(batch.load)) + plan.runs.sum(run => weight(run.load))
+    <= mill.day.beds.sum(bed => bed.grams)
+}
+
+// Whether every batch that awaits washing has a turn, and each planned pulping and washing finds
+// its water in the reservoir as it starts.
+pub spec fn has_water(mill: Mill, plan: Plan) -> Bool {
+  planned = planned_pulpings(mill, plan) + planned_washings(mill, plan)
+  all = under_way(mill, :pulper, mill.batches) + under_way(mill, :washer, mill.batches) + planned
+  has_every_turn(mill, plan.turns) and every task in planned {
+    task.drops == 0 or is_supplied_at(mill.reservoir, mill.now, all, task.start)
+  }
+}
+
+pub spec fn has_every_turn(mill: Mill, turns: [Turn]) -> Bool {
+  every index, batch in mill.batches {
+    if batch.stage is :pulping(_) | :fermenting(_) {
+      any turn in turns { turn.batch == index and turn.slot is not none }
+    }
+  }
+}
 
 // A machine's work on one load. A drop is a sixtieth of a litre.
 pub spec data Task { start: Int, end: Int, drops: Int }
+
+spec fn weight(load: Load) -> Int { load.portions.sum(portion => portion.grams) }
+
+spec fn minutes(machine: Machine, load: Load) -> Int {
+  (weight(load) * 60).ceil_div(machine.grams_per_hour)
+}
+
+spec fn task_of(machine: Machine, load: Load, start: Int, end: Int) -> Task {
+  Task { start, end, drops: (weight(load) * machine.litres_per_tonne).ceil_div(1_000_000) * 60 }
+}
+
+// An overdue task is taken to end in the next minute.
+spec fn open_task_of(machine: Machine, load: Load, issued: Int, now: Int) -> Task {
+  due = issued + minutes(machine, load)
+  task_of(machine, load, issued, if due < now { now + 1 } else { due })
+}
+
+pub spec fn under_way(mill: Mill, station: Station, batches: [Batch]) -> [Task] {
+  last = batches.last() else return []
+  under_way(mill, station, batches[..batches.size - 1]) + match (station, last.stage) {
+    (:pulper, :pulping(issued)) => [open_task_of(mill.day.pulper, last.load, issued, mill.now)]
+    (:washer, :washing(_, issued)) => [open_task_of(mill.day.washer, last.load, issued, mill.now)]
+    else => []
+  }
+}
+
+pub spec fn planned_pulpings(mill: Mill, plan: Plan) -> [Task] {
+  plan.runs.map(run => task_of(mill.day.pulper, run.load, run.pulp.start, run.pulp.end))
+}
+
+pub spec fn planned_washings(mill: Mill, plan: Plan) -> [Task] {
+  turns = plan.turns.map(turn => match (mill.batches.get(turn.batch), turn.slot) {
+    (some(batch), some(slot)) => task_of(mill.day.washer, batch.load, slot.start, slot.end)
+    else => Task { start: 0, end: 0, drops: 0 }
+  })
+
+  turns + plan.runs.map(run => task_of(mill.day.washer, run.load, run.wash.start, run.wash.end))
+}
 
 // Follows the reservoir minute by minute from `now`. A task's water is only taken out as it ends,
 // which lets the most overflow.

@@ -36,3 +36,14 @@ proof fn level_keeps_up(reservoir: Reservoir, now: Int, tasks: [Task], minute: I
         + tasks.sum(task => if task.end <= now { task.drops } else { 0 })
   }
 }
+
+proof fn order_is_ignored(reservoir: Reservoir, now: Int, one: [Draw], other: [Draw], minute: Int) {
+  require is_permutation(one, other)
+  decreases minute - now
+  claim coverage.level(reservoir, now, as_tasks(one), minute)
+    == coverage.level(reservoir, now, as_tasks(other), minute)
+  claim coverage.is_supplied_at(reservoir, now, as_tasks(one), minute)
+    == coverage.is_supplied_at(reservoir, now, as_tasks(other), minute)
+
+  if minute > now { order_is_ignored(reservoir, now, one, other, minute - 1) }
+}
