@@ -42,6 +42,7 @@ fn has_drying_space(mill: Mill, plan: Plan) -> Bool {
 
 fn has_water_in_time(mill: Mill, plan: Plan) -> Bool {
   claim if result { coverage.has_water(mill, plan) }
+  claim if result { coverage.is_in_time(mill, plan) }
 
   if not has_every_turn(mill, plan.turns) { return false }
 
@@ -49,7 +50,7 @@ fn has_water_in_time(mill: Mill, plan: Plan) -> Bool {
   (pulpings, washings) = (planned_pulpings(mill, plan), planned_washings(mill, plan))
   prove as_tasks(pulping + being_washed + (pulpings + washings))
     == as_tasks(pulping) + as_tasks(being_washed) + (as_tasks(pulpings) + as_tasks(washings))
-  at_washer = (being_washed + washings).sorted_by(draw => draw.start)
+  at_washer = being_washed + washings
   plan.runs.all(run => is_run_in_time(mill, run))
     and plan.turns.all(turn => is_turn_in_time(mill, turn, at_washer))
     and is_one_at_a_time(pulping, pulpings)
@@ -111,6 +112,8 @@ fn planned_washings(mill: Mill, plan: Plan) -> List<Draw> {
 }
 
 fn is_run_in_time(mill: Mill, run: Run) -> Bool {
+  claim result == coverage.is_run_in_time(mill, run)
+
   (day, grams) = (mill.day, run.load.grams())
   run.pulp.start >= mill.now
     and run.pulp.end == run.pulp.start + day.pulper.minutes_for(grams)
@@ -122,6 +125,8 @@ fn is_run_in_time(mill: Mill, run: Run) -> Bool {
 // A late crew can make a batch overlong, and that needn't stop the pulping. But then it mustn't be
 // waiting for water, so the washer has to have had no room for it any sooner.
 fn is_turn_in_time(mill: Mill, turn: Turn, at_washer: [Draw]) -> Bool {
+  claim if result { coverage.is_turn_in_time(mill, turn, as_tasks(at_washer)) }
+
   slot = turn.slot else return false
   (day, batch) = (mill.day, mill.batches[turn.batch])
   pulped: Int = match batch.stage {
@@ -136,10 +141,19 @@ fn is_turn_in_time(mill: Mill, turn: Turn, at_washer: [Draw]) -> Bool {
     and (slot.end <= pulped + day.limits.ferment_at_most or is_first_room(slot, ready, at_washer))
 }
 
-// `bookings` are in order of their starts.
 fn is_first_room(slot: Slot, ready: Int, bookings: [Draw]) -> Bool {
+  claim if result {
+    coverage.has_no_room(as_tasks(bookings), slot.end - slot.start, ready, slot.start)
+  }
+
   var free_at = ready
-  for other in bookings {
+  for other in bookings.sorted_by(draw => draw.start) {
+    invariant every start in ready..free_at {
+      any booked in bookings {
+        booked.start < start + slot.end - slot.start and start < booked.end <= slot.start
+      }
+    }
+
     if other.end <= slot.start and other.start < free_at + slot.end - slot.start {
       free_at = max(free_at, other.end)
     }
@@ -149,6 +163,10 @@ fn is_first_room(slot: Slot, ready: Int, bookings: [Draw]) -> Bool {
 }
 
 fn is_one_at_a_time(under_way: [Draw], planned: [Draw]) -> Bool {
+  claim if result {
+    coverage.is_one_at_a_time(as_tasks(under_way), as_tasks(planned))
+  }
+
   every index, draw in planned {
     under_way.all(other => is_apart(draw, other))
       and planned[..index].all(other => is_apart(draw, other))

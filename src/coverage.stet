@@ -2,7 +2,7 @@
 // and share no code with the planner or with the check that's proved against them.
 import ./day { Machine }
 import ./mill { Batch, Load, Mill }
-import ./planner { Plan }
+import ./planner { Plan, Run }
 import ./timetable { Station }
 import ./washing { Turn }
 import ./water { Reservoir }
@@ -14,6 +14,7 @@ pub spec fn admits_first_run(mill: Mill, plan: Plan) -> Bool {
     and has_whole_lots(mill, plan, first.load)
     and has_drying_space(mill, plan)
     and has_water(mill, plan)
+    and is_in_time(mill, plan)
 }
 
 // Whether the plan's runs hold all that's left of each lot in the load.
@@ -47,6 +48,54 @@ pub spec fn has_every_turn(mill: Mill, turns: [Turn]) -> Bool {
     if batch.stage is :pulping(_) | :fermenting(_) {
       any turn in turns { turn.batch == index and turn.slot is not none }
     }
+  }
+}
+
+// Whether the machines can keep to the plan's times, and its water comes soon enough to be of use.
+pub spec fn is_in_time(mill: Mill, plan: Plan) -> Bool {
+  (being_washed, washings) = (under_way(mill, :washer, mill.batches), planned_washings(mill, plan))
+  is_one_at_a_time(under_way(mill, :pulper, mill.batches), planned_pulpings(mill, plan))
+    and is_one_at_a_time(being_washed, washings)
+    and every run in plan.runs { is_run_in_time(mill, run) }
+    and every turn in plan.turns { is_turn_in_time(mill, turn, being_washed + washings) }
+}
+
+pub spec fn is_one_at_a_time(open: [Task], planned: [Task]) -> Bool {
+  every index, task in planned {
+    every other in open + planned[..index] { task.end <= other.start or other.end <= task.start }
+  }
+}
+
+pub spec fn is_run_in_time(mill: Mill, run: Run) -> Bool {
+  limits = mill.day.limits
+  mill.now <= run.pulp.start
+    and run.pulp.end - run.pulp.start == minutes(mill.day.pulper, run.load)
+    and run.wash.end - run.wash.start == minutes(mill.day.washer, run.load)
+    and limits.ferment_at_least <= run.wash.start - run.pulp.end
+    and run.wash.end - run.pulp.end + limits.spare <= limits.ferment_at_most
+}
+
+// A batch in a tank is only overlong if the washer had no room for it sooner.
+pub spec fn is_turn_in_time(mill: Mill, turn: Turn, washings: [Task]) -> Bool {
+  (some(batch), some(slot)) = (mill.batches.get(turn.batch), turn.slot) else return false
+  pulped: Int = match batch.stage {
+    :pulping(issued) => open_task_of(mill.day.pulper, batch.load, issued, mill.now).end
+    :fermenting(since) => since
+    else => return false
+  }
+
+  ready = max(pulped + mill.day.limits.ferment_at_least, mill.now)
+  length = minutes(mill.day.washer, batch.load)
+  ready <= slot.start
+    and slot.end - slot.start == length
+    and (slot.end - pulped <= mill.day.limits.ferment_at_most
+      or has_no_room(washings, length, ready, slot.start))
+}
+
+// Whether a task of this length that started in `from..until` would run into one that ends by then.
+pub spec fn has_no_room(tasks: [Task], length: Int, from: Int, until: Int) -> Bool {
+  every start in from..until {
+    any task in tasks { task.start < start + length and start < task.end <= until }
   }
 }
 
