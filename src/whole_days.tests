@@ -1,5 +1,6 @@
 // Plays generated days on a model of the farm, which has its own reservoir and its own tanks. The
 // days are short and cramped, so that lots compete for everything.
+import json
 import ./day { Day, Limits, Lot, Machine, Place, Supply }
 import ./mill { Work }
 import ./record
@@ -59,6 +60,7 @@ data Job { work: Work, batch: Int, ends: Int, litres: Int }
 // `drops` are sixtieths of a litre.
 type Farm {
   worker: Worker,
+  saved: Text = "",  // the worker as it was when it last spoke
   now: Int = 0,
   drops: Int,
   spring: Int,
@@ -77,6 +79,23 @@ fn Farm.new(day: Day) -> Farm {
 
 fn Farm.step(edit self, line: Str? = none) {
   said = @worker.step(@now, line)
+  @follow(said)
+}
+
+// Starts a new worker from what was saved. It has to repeat just the tasks that the crew is doing.
+fn Farm.cut_power(edit self) {
+  @worker = json.try_decode<Worker>(@saved) else panic("a saved day reads back")
+  lines = @worker.begin(@now).lines().map(line => "{line}")
+  repeated = lines.filter(line => line.starts_with("Still open"))
+  expect repeated
+      .filter_map(line => line.cut_text("Then type: ").1.map(reply => "{reply}"))
+      .sorted()
+    == @jobs.map(job => "{job.work.confirmation} {job.batch}").sorted()
+  @follow(lines[repeated.size..].join("\n"))
+}
+
+fn Farm.follow(edit self, said: Str) {
+  if not said.is_empty() { @saved = json.encode(@worker) }
   expect not said.contains("Refused") and not said.contains("Not understood")
   for order in said.lines() {
     reply = order.cut_text("Then type: ").1 else continue
@@ -162,6 +181,9 @@ fn Farm.finish(edit self) -> Int {
     expect pulped + mill.unpulped[index] == lot.grams
   }
 
+  // Each lot that's left has a reason.
+  expect record.text(@worker).count(" not pulped: ") == mill.unpulped.count(grams => grams > 0)
+
   var overlong = 0
   for batch, washed in @washed_at {
     pulped = @pulped_at.get(batch) else panic("it was pulped")
@@ -185,7 +207,22 @@ test "with a punctual crew and a steady spring, no lot is left half done or ferm
   }
 }
 
-type Mishap = leak_to(Few) | spring_of(Few) | delay_of(Delay)
+test "power cuts change nothing in the day's record" (sketch: Sketch, waits: [Few; 8]) {
+  var steady = Farm.new(sketch.day())
+  steady.follow(steady.worker.begin(0))
+  var cut = copy steady
+  for wait in waits {
+    for _ in 0..wait * 2 {
+      if not cut.worker.is_finished() { cut.pass_minute() }
+    }
+
+    cut.cut_power()
+  }
+
+  expect cut.finish() == steady.finish() and record.text(cut.worker) == record.text(steady.worker)
+}
+
+type Mishap = leak_to(Few) | spring_of(Few) | delay_of(Delay) | power_cut
 type Delay = Int where -3 <= it <= 30
 
 test "whatever goes wrong, every task can be done and the record is true" (
@@ -193,7 +230,7 @@ test "whatever goes wrong, every task can be done and the record is true" (
   mishaps: [(Few, Mishap); 6],
 ) {
   var farm = Farm.new(sketch.day())
-  farm.step()
+  farm.follow(farm.worker.begin(0))
   for (wait, mishap) in mishaps {
     for _ in 0..wait * 2 { farm.pass_minute() }
     match mishap {
@@ -206,6 +243,7 @@ test "whatever goes wrong, every task can be done and the record is true" (
         farm.step("spring {farm.spring}")
       }
       :delay_of(minutes) => farm.delay = minutes
+      :power_cut => farm.cut_power()
     }
   }
 
