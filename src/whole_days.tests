@@ -67,7 +67,8 @@ type Farm {
   jobs: List<Job> = [],
   pulped_at: Map<Int, Int> = Map(),
   washed_at: Map<Int, Int> = Map(),
-  full_tanks: Set<Int> = Set(),
+  coffee: Map<Int, List<Share>> = Map(),
+  batch_in: Map<Text, Int> = Map(),  // for each tank that isn't empty
   on_beds: Map<Text, Int> = Map(),
   delay: Int = 0,  // how much longer than expected a task takes
 }
@@ -105,13 +106,28 @@ fn Farm.follow(edit self, said: Str) {
   }
 }
 
-// Reads the beds' shares from the order as the crew would, and returns their total.
+// Reads the weight that the text starts with, such as "1.7 kg".
+fn read_grams(text: Str) -> Int {
+  (kilos, decimals) = text.cut(' ').0.cut('.')
+  "{kilos}{(decimals else "").pad_end(3, '0')}".to_int() else panic("it's a weight")
+}
+
+data Share { lot: Lot, grams: Int }
+
+// Reads the coffee in an order, such as "[Jan 01 00:00] PULP 2 kg of L0 + 1.7 kg of L3 (Geisha) …".
+fn read_shares(day: Day, work: Work, order: Str) -> List<Share> {
+  rest = order.cut_text("] {work.name.upper_ascii()} ").1 else panic("it names its task")
+  rest.cut_text(" (").0.split_text(" + ").map(part => {
+    lot = day.lots.first_where(each => part.ends_with(" of {each.name}")) else panic("it's a lot")
+    Share { lot, grams: read_grams(part) }
+  })
+}
+
+// Returns the total that the order puts on the beds.
 fn Farm.spread(edit self, order: Str) -> Int {
   var total = 0
   for bed in @worker.mill.day.beds {
-    rest = order.cut_text(" {bed.name} (").1 else continue
-    (kilos, decimals) = rest.cut(' ').0.cut('.')
-    grams = "{kilos}{(decimals else "").pad_end(3, '0')}".to_int() else panic("it's a weight")
+    grams = read_grams(order.cut_text(" {bed.name} (").1 else continue)
     edit on_bed = @on_beds.get_or_insert(bed.name, 0)
     on_bed += grams
     expect on_bed <= bed.grams
@@ -121,27 +137,35 @@ fn Farm.spread(edit self, order: Str) -> Int {
   total
 }
 
-// Checks that a task can really be done.
+// Checks that a task can really be done. Like a crew, it goes by the order's words, and not by the
+// worker's state.
 fn Farm.begin(edit self, work: Work, batch: Int, order: Str) {
-  (day, load) = (@worker.mill.day, @worker.mill.batches[batch - 1].load)
-  grams = load.portions.sum(portion => portion.grams)
+  day = @worker.mill.day
+  shares = read_shares(day, work, order)
+  grams = shares.sum(share => share.grams)
+  expect @coffee.get(batch) == if work is :pulp { none } else { some(shares) }
+  @coffee[batch] = shares
   if work is :spread {
     expect @spread(order) == grams
     return @jobs.push(Job { work, batch, ends: @now + 1, litres: 0 })
   }
 
   expect @jobs.all(job => job.work != work)
+  tank = day.tanks.first_where(each => order.contains(" {each.name}, ")) else panic("it has a tank")
   if work is :pulp {
-    expect @full_tanks.add(load.tank) and grams <= day.tanks[load.tank].grams
-    lots = load.portions.map(portion => day.lots[portion.lot])
+    expect not @batch_in.has(tank.name) and grams <= tank.grams
+    @batch_in[tank.name] = batch
+    lots = shares.map(share => share.lot)
     expect Set.of(lots.map(lot => lot.variety)).size == 1
     expect lots.all(lot => lot.picked <= @now < lot.picked + day.limits.pulp_within)
   } else {
+    expect @batch_in.get(tank.name) == batch
     expect @now - (@pulped_at.get(batch) else panic("it was pulped")) >= day.limits.ferment_at_least
   }
 
   machine = if work is :pulp { day.pulper } else { day.washer }
   litres = (grams * machine.litres_per_tonne + 999_999) / 1_000_000
+  expect order.contains("using {litres} L")
   expect litres == 0 or (litres + @jobs.sum(job => job.litres)) * 60 <= @drops
   minutes = (grams * 60 + machine.grams_per_hour - 1) / machine.grams_per_hour
   @jobs.push(Job { work, batch, ends: @now + minutes + @delay, litres })
@@ -157,7 +181,7 @@ fn Farm.pass_minute(edit self) {
     if job.work is :pulp { @pulped_at[job.batch] = @now }
     if job.work is :wash {
       @washed_at[job.batch] = @now
-      @full_tanks.swap_remove(@worker.mill.batches[job.batch - 1].load.tank)
+      @batch_in.retain((_, batch) => batch != job.batch)
     }
 
     @step("{job.work.confirmation} {job.batch}")
@@ -174,10 +198,10 @@ fn Farm.finish(edit self) -> Int {
   }
 
   mill = @worker.mill
-  portions = mill.batches.flat_map(batch => batch.load.portions)
-  expect portions.sum(portion => portion.grams) <= mill.day.beds.sum(bed => bed.grams)
+  shares = @coffee.values().flat_map(each => each)
+  expect shares.sum(share => share.grams) <= mill.day.beds.sum(bed => bed.grams)
   for index, lot in mill.day.lots {
-    pulped = portions.filter(portion => portion.lot == index).sum(portion => portion.grams)
+    pulped = shares.filter(share => share.lot == lot).sum(share => share.grams)
     expect pulped + mill.unpulped[index] == lot.grams
   }
 
