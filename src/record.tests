@@ -49,3 +49,20 @@ test "a portion that's waiting for its turn is in the record too" {
     "  100 kg not pulped yet",
   ]
 }
+
+test "a batch that's overlong is listed before it's washed, and its time stops once it is" {
+  var state = Worker.new(day_with([("a", 400_000)]), 0)
+  _ = state.step(0) + state.step(40, "pulped 1") + state.step(40, "spring 0")
+  _ = state.step(40, "water 0") + state.step(1241)
+  expect text(state).lines()[3..] == [
+    "    pulped Jan 01 00:40, still in the tank, fermented 20h01m, OVERLONG by 1m",
+    "Overlong fermentation:",
+    "  Batch 1, by 1m: 400 kg of L1 (a)",
+  ]
+
+  _ = state.step(1250, "water 800") + state.step(1300, "washed 1 21:20")
+  expect text(state).lines()[3..5] == [
+    "    pulped Jan 01 00:40, washed Jan 01 21:20, fermented 20h40m, OVERLONG by 40m",
+    "    batch being spread on Patio (400 kg)",
+  ]
+}

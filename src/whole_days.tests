@@ -4,6 +4,7 @@ import json
 import ./day { Day, Limits, Lot, Machine, Place, Supply }
 import ./mill { Work }
 import ./record
+import ./units { length }
 import ./worker { Worker }
 
 type Few = Int where 0 <= it <= 9
@@ -96,13 +97,26 @@ fn Farm.cut_power(edit self) {
 }
 
 fn Farm.follow(edit self, said: Str) {
-  if not said.is_empty() { @saved = json.encode(@worker) }
+  if said.is_empty() { return }
+  @saved = json.encode(@worker)
+  @check_overlong_in_record()
   expect not said.contains("Refused") and not said.contains("Not understood")
   for order in said.lines() {
     reply = order.cut_text("Then type: ").1 else continue
     (word, some(number)) = reply.cut(' ') else panic("a reply has two words")
     work = Work.all.first_where(each => each.confirmation == word) else panic("it names a task")
     @begin(work, number.to_int() else panic("it has a number"), order)
+  }
+}
+
+// At any stage, the record lists just the batches that have fermented too long, and by how much.
+fn Farm.check_overlong_in_record(self) {
+  text = record.text(@worker)
+  for batch, pulped in @pulped_at {
+    over = (@washed_at.get(batch) else @now) - pulped - @worker.mill.day.limits.ferment_at_most
+    listed = text.cut_text("  Batch {batch}, by ").1
+    expect (listed is not none) == (over > 0)
+    if listed is some(rest) { expect rest.starts_with("{length(over)}: ") }
   }
 }
 
