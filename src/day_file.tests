@@ -24,6 +24,11 @@ test "a time of picking is on the farm's date, even where UTC has moved on to th
   expect day.clock(day.lots[0].picked) == "Jan 06 11:00"
 }
 
+test "a lot may be picked after the opening" {
+  day = parse_edited(`"11:00"`, `"16:30"`)
+  expect day.lots[0].picked == day.opens + 150
+}
+
 test "a lot may have been picked on another date" {
   day = parse_edited(`"11:00"`, `"2027-01-05T23:30:00-05:00"`)
   expect day.clock(day.lots[0].picked) == "Jan 05 23:30"

@@ -157,6 +157,9 @@ pub fn Mill.advance_to(edit self, time: Minute) {
 }
 
 pub fn Mill.set_water(edit self, litres: Litres) {
+  claim fails == (litres > old @reservoir.capacity)
+  claim if succeeds { @reservoir.drops == litres * 60 }
+
   if litres > @reservoir.capacity { fail Refusal.overfull }
   @reservoir.drops = litres * water.drops_per_litre
 }

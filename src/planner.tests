@@ -65,6 +65,21 @@ test "a batch is no larger than the reservoir can wash" {
   expect first_plan(day).fillings() == [(0, 300_000), (2, 100_000)]
 }
 
+test "a batch is no larger than the reservoir can pulp" {
+  var day = day_with([("a", 400_000)])
+  day.water.reservoir_litres = 1500
+  day.pulper.litres_per_tonne = 5000
+  day.water.spring_litres_per_hour = 600
+  expect first_plan(day).fillings() == [(0, 300_000), (2, 100_000)]
+}
+
+test "a batch is no larger than can be washed between the limits, with the spare time left" {
+  var day = day_with([("a", 400_000)])
+  day.washer.grams_per_hour = 100_000
+  day.limits.pulp_within = 1440
+  expect first_plan(day).fillings() == [(0, 350_000), (2, 50_000)]
+}
+
 test "lots go in the order that they were picked, and none before it's picked" {
   var day = day_with([("a", 1000), ("b", 1000)])
   day.lots[0].picked = 100

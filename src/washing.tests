@@ -35,6 +35,12 @@ test "with a dry spring, the water goes to a batch that it's enough for" {
   expect starts(mill) == [none, 960] and rota(mill).is_short_of_water
 }
 
+test "water is in sight until 30 days after a batch's limit" {
+  // 800 L take 48,000 minutes to come, and the washing has to end by minute 44,400.
+  expect starts(fermenting([400_000], 61, 1)) == [44_340]
+  expect starts(fermenting([400_000], 60, 1)) == [none]
+}
+
 test "a batch that can't be saved gives way to one that can" {
   mill = fermenting([400_000, 200_000], 400, 6)
   expect starts(mill) == [8000, 960] and rota(mill).is_short_of_water

@@ -1,4 +1,5 @@
 import ./samples { example_day }
+import ./timetable { Slot }
 
 test "a batch that doesn't fit on what's left of a bed goes on to the next" {
   day = example_day()
@@ -11,6 +12,14 @@ test "a batch that doesn't fit on what's left of a bed goes on to the next" {
   expect beds(mill, 0) == "Patio (400 kg)"
   expect beds(mill, 1) == "Patio (200 kg), Roof (152.5 kg)"
   expect beds(mill, 2) == "Roof (180.25 kg)"
+}
+
+test "a turn that ends in the last allowed minute isn't called overlong" {
+  day = example_day()
+  mill = Mill.new(day, day.opens)
+  slot = Slot { start: day.opens, end: day.opens + 30 }
+  expect turn(mill, Turn { batch: 0, limit: slot.end, slot }) == "Jan 06 14:00"
+  expect turn(mill, Turn { batch: 0, limit: slot.end - 1, slot }) == "Jan 06 14:00, overlong by 1m"
 }
 
 test "the overview has the batches in tanks, and says which are in trouble" {

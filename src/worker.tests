@@ -120,6 +120,15 @@ test "an overdue task gets a reminder every half hour, and just one after a long
   expect worker.step(400).lines().size == 1
 }
 
+test "washing and spreading get reminders too, and a batch can turn overlong as it's washed" {
+  var worker = started([("a", 400_000)])
+  _ = worker.step(40, "pulped 1") + worker.step(1000)
+  expect worker.step(1059) == "" and worker.step(1060).contains(`Still waiting for "washed 1"`)
+  expect worker.step(1241).contains("OVERLONG: batch 1")
+  _ = worker.step(1250, "washed 1")
+  expect worker.step(1279) == "" and worker.step(1280).contains(`Still waiting for "spread 1"`)
+}
+
 test "the crew is warned once, in the first minute that a fermentation is overlong" {
   var worker = started([("a", 400_000)])
   _ = worker.step(40, "pulped 1") + worker.step(40, "spring 0") + worker.step(40, "water 0")
