@@ -30,6 +30,9 @@ pub fn run(take day: Day, folder: Path) -> Bool {
     identical(place, folder) and last Worker.step(stepped) returned _ and identical(saved, stepped)
   }
 
+  // A day is only started afresh if none was saved.
+  claim before Worker.new(_, _) { last store.load returned none }
+
   // There's no other way to speak, or to change the saved day.
   claim never uses Stdout except [io.write_stdout]
   claim never uses files except [files.read, io.make_folders, io.lock, store.save]

@@ -209,6 +209,14 @@ test "a folder with another day, a damaged one or none is refused, and left as i
   })
 }
 
+test "a saved day that can't be read isn't taken for a missing one" {
+  with_tool(() => {
+    write_file("today/state.json/x", "")
+    result = run_command(each("record today", "run day.json today"))
+    expect result.exit_code == 1 and result.stdout == "" and result.stderr.contains("state.json")
+  })
+}
+
 test "a saved day whose weights don't add up is refused" {
   with_tool(() => {
     expect run_command("run day.json today").exit_code == 3

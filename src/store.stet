@@ -8,6 +8,11 @@ pub data Damaged { reason: Text }
 
 // Returns none if no day has been started there.
 pub fn load(folder: Path) -> Worker? {
+  // A day that can't be read is never mistaken for one that isn't there.
+  claim if succeeds and result is none {
+    any io.read failed e { e.reason is :missing }
+  }
+
   saved = io.read("{folder}/state.json") catch io.Error { reason: :missing, .. } { return none }
   json.decode<Worker>(saved) catch e { fail Damaged { reason: "{e}" } }
 }
