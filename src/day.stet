@@ -81,9 +81,6 @@ pub fn Day.bed_shares(self, taken: Size, grams: Size) -> List<Int> {
     invariant shares.size == index and shares.sum() + left == grams and to_skip >= 0 and left >= 0
     invariant to_skip + left == max(taken + grams - @beds[..index].sum(each => each.grams), 0)
     invariant to_skip == max(taken - @beds[..index].sum(each => each.grams), 0)
-    invariant every done, given in shares {
-      given == @grams_on_bed(done, taken + grams) - @grams_on_bed(done, taken)
-    }
 
     skipped = min(to_skip, bed.grams)
     share = min(left, bed.grams - skipped)

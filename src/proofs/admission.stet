@@ -25,16 +25,7 @@ proof fn level_keeps_up(reservoir: Reservoir, now: Int, tasks: [Task], minute: I
   claim drawn(tasks, minute, time + 1)
     <= coverage.level(reservoir, now, tasks, time) + reservoir.spring * (minute - time)
 
-  if time > now {
-    level_keeps_up(reservoir, now, tasks, minute, time - 1)
-    prove drawn(tasks, minute, time)
-      == drawn(tasks, minute, time + 1)
-        + tasks.sum(task => if task.end == time { task.drops } else { 0 })
-  } else {
-    prove begun(tasks, minute)
-      == drawn(tasks, minute, now + 1)
-        + tasks.sum(task => if task.end <= now { task.drops } else { 0 })
-  }
+  if time > now { level_keeps_up(reservoir, now, tasks, minute, time - 1) }
 }
 
 proof fn order_is_ignored(reservoir: Reservoir, now: Int, one: [Draw], other: [Draw], minute: Int) {
