@@ -3,6 +3,7 @@
 ## Open questions
 - **What does a gram weigh after pulping?** The spec gives no yields. Every weight, and every size of a tank or a bed, is in grams of picked cherry, so that portions can add up to the whole.
 - **What happens to a lot that never gets water or space?** It waits until the farmer's limit for pulping has passed. Then it's left unpulped, and the record says why.
+- **Is drying space kept for the rest of a divided lot while it's held?** No. The plan had space for all of it when it was begun, but if the water then fails, a smaller lot may go ahead and take that space, and the rest is left unpulped.
 - **Does the crew work at night?** The spec names no working hours, so a task can be issued at any hour.
 - **May varieties share a drying bed?** The spec only keeps them apart in tanks. Batches lie side by side on a bed.
 

@@ -53,20 +53,38 @@ Proved:
 - No plan puts two varieties in one tank.
 - In every plan, a lot's portions add up to exactly what's left of it, or else the lot is held and
   has none. Through the day, its batches and what hasn't been pulped add up to the whole.
-- A confirmation that the mill refuses changes nothing.
+- A batch's shares of the beds add up to the batch, and all the batches together give no bed more
+  than it holds.
+- The mill accepts a confirmation just when that task was open at that time. One that it refuses
+  changes nothing, and it never withdraws a task or changes a confirmed time.
+- Whenever the worker changes more than the time and the spring's inflow, it has something to say,
+  and `run` prints nothing until that state has been saved, in a form that reads back the same. A
+  saved day that can't be read is never replaced by a new one. The proof stops at the call that
+  saves the file, so what the disk keeps is only tested.
+- The planner's list of lots has the begun ones first, and is otherwise in order of picking. That
+  the plan follows that list is only tested.
 
-Checked on every pulping or washing, where the worker would stop before it issued a bad task:
-- The current plan has water and drying space for all that's left of each lot being pulped. No
-  other code can start a pulping. The water check is only tested, against the planner's forecast,
-  which is tested against a minute-by-minute model.
+Checked on every pulping or washing, where the worker would stop before it issued a bad task. It's
+proved that nothing which breaks these rules gets past the checks:
+- The current plan has water and drying space for all that's left of each lot being pulped, on top
+  of the coffee in the tanks. [src/coverage.stet](src/coverage.stet) spells that out:
+  - Followed minute by minute, the reservoir holds each planned task's water when that task starts.
+    This supposes that the reported level and flow are right, and that tasks keep to their times.
+  - Neither machine is hurried, or is given two loads at once.
+  - Each new batch's washing lies between the limits on fermentation. A batch that's already in a
+    tank is only planned to be overlong if the washer has no room for it sooner.
 - A batch is of one variety, fits an empty tank and fits on the beds, and isn't washed before the
-  shortest fermentation. It's proved that no state of the mill gets past these checks, and a saved
-  day is checked for them as it's read.
+  shortest fermentation. A saved day is checked for these as it's read.
 
-Only tested:
+Only tested, much of it on generated days whose model crew goes by the printed orders alone:
 - That the planner admits lots that fit, and never trips those checks.
 - That with a punctual crew and a steady spring, no lot is left half pulped or ferments too long.
-- The washing turns, the warnings, and the text of the tasks and the record.
+- That a new lot doesn't take a begun one's place in the plan, even by sharing a tank.
+- That a washing's water is there when it's issued, and that pulping stops when one batch's wait
+  for water would make another overlong.
+- That the orders name the right coffee, tanks, beds and litres.
+- That the record shows every overlong fermentation, and gives a reason for each lot that's left.
+- The reading of the day's file and the crew's lines, the washing turns and the warnings.
 - That nothing the crew was told is lost in a kill, a power cut or a failing disk.
 
 [NOTES.md](NOTES.md) has the open questions and the finer rules.
