@@ -53,6 +53,13 @@ test "a confirmation can give an earlier time, and fermentation counts from then
   expect worker.step(100, "pulped 1 00:30").contains("Its washing turn: Jan 01 16:30.")
 }
 
+test "a pulping that's confirmed over a day late isn't taken to have been done today" {
+  var worker = started([("a", 400_000)])
+  before = copy worker.mill.batches
+  expect worker.step(1500, "pulped 1 00:40").contains("Refused")
+  expect worker.mill.batches == before
+}
+
 test "a wrong line is answered, and changes nothing" {
   var worker = started([("a", 400_000)])
   before = copy worker
