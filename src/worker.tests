@@ -1,3 +1,6 @@
+import zone
+import ./day { UtcOffset }
+import ./mill { Batch }
 import ./samples { day_with }
 import ./units { Grams }
 
@@ -58,6 +61,47 @@ test "a pulping that's confirmed over a day late isn't taken to have been done t
   before = copy worker.mill.batches
   expect worker.step(1500, "pulped 1 00:40").contains("Refused")
   expect worker.mill.batches == before
+}
+
+// Returns a worker whose one batch has just been given this task.
+fn awaiting(work: Work, utc_offset: UtcOffset) -> Worker {
+  var worker = Worker.new(Day { ..day_with([("a", 400_000)]), utc_offset }, 0)
+  _ = worker.step(0)
+  if work is not :pulp { _ = worker.step(40, "pulped 1") + worker.step(1000) }
+  if work is :spread { _ = worker.step(1030, "washed 1") }
+  worker
+}
+
+type Wait = Int where 0 <= it <= 3000
+
+test "a typed time is recorded as the minute that it meant, or after a day's wait not at all" (
+  work: Work,
+  utc_offset: UtcOffset,
+  until_done: Wait,
+  until_typed: Wait,
+) {
+  var worker = awaiting(work, utc_offset)
+  done = worker.mill.now + until_done
+  var punctual = copy worker.mill
+  punctual.advance_to(done)
+  punctual.confirm(0, work, done)
+
+  shown = zone.format("%H:%M", Moment.from_seconds((done + utc_offset) * 60))
+  if worker.step(done + until_typed, "{work.confirmation} 1 {shown}").contains("Refused") {
+    expect until_done + until_typed >= 1440
+    expect worker.mill.batches == awaiting(work, utc_offset).mill.batches
+  } else {
+    expect confirmed_times(worker.mill.batches[0]) == confirmed_times(punctual.batches[0])
+  }
+}
+
+fn confirmed_times(batch: Batch) -> List<Minute> {
+  match batch.stage {
+    :pulping(_) => []
+    :fermenting(pulped) | :washing(pulped, _) => [pulped]
+    :spreading(pulped, washed) => [pulped, washed]
+    :drying(pulped, washed, spread) => [pulped, washed, spread]
+  }
 }
 
 test "a wrong line is answered, and changes nothing" {
