@@ -61,6 +61,11 @@ pub fn Day.minutes_since(self, shown: time.TimeOfDay, now: Minute) -> Int {
   (now + @utc_offset - shown.hour * 60 - shown.minute).floor_mod(minutes_per_day)
 }
 
+// The minute at which the farm's clocks show this date and time.
+pub fn Day.minute_at(self, date: time.Date, shown: time.TimeOfDay) -> Int {
+  date.at(shown).ms().floor_div(60_000) - @utc_offset
+}
+
 // How much lies on a bed once `total` grams have been given out. The beds before it fill first.
 pub spec fn Day.grams_on_bed(self, bed: Int, total: Int) -> Int {
   if bed < 0 or bed >= @beds.size { return 0 }

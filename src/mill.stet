@@ -52,6 +52,8 @@ pub table Refusal | reason: Str {
   no_such_batch   | "there's no such batch"
   not_awaited     | "that batch has no such task open"
   before_issue    | "that's before the task was issued"
+  not_yet         | "that time hasn't come yet"
+  needs_date      | "that task is a day old or more, so put the date first, as YYYY-MM-DD HH:MM"
   overfull        | "that's more than the reservoir holds"
 }
 

@@ -1,14 +1,13 @@
 // Decides what to tell the crew as time passes and their reports come in. It uses no ports, so the
 // same rules serve a real day and a rehearsal.
 import json { Json }
-import time
 import ./admission
 import ./alerts
 import ./day { Day }
 import ./mill { Mill, Refusal, Work }
 import ./planner { Hold, Plan }
-import ./reports { Report }
-import ./units { Minute }
+import ./reports { Report, When }
+import ./units { Minute, minutes_per_day }
 import ./washing { Turn }
 import ./wording
 
@@ -126,7 +125,7 @@ fn Worker.apply(edit self, report: Report, edit said: Text) {
   claim if fails or said.is_empty() { identical(self, old self) }
 
   match report {
-    :done(work, batch, clock) => @confirm(work, batch, clock, edit said)
+    :done(work, batch, when) => @confirm(work, batch, when, edit said)
     :water(litres) => {
       @mill.set_water(litres)
       @say(edit said, "The reservoir has {litres} L.")
@@ -139,9 +138,37 @@ fn Worker.apply(edit self, report: Report, edit said: Text) {
   }
 }
 
-fn Worker.confirm(edit self, work: Work, batch: Size, clock: time.TimeOfDay?, edit said: Text) {
-  ago = if clock is some(shown) { @mill.day.minutes_since(shown, @mill.now) } else { 0 }
-  at = Minute.of(@mill.now - ago) else fail Refusal.before_issue
+// The minute that a confirmation speaks of. Once its task has been open for a day, a time without
+// a date could be either of two, and the wrong one would hide a day's fermentation.
+fn Worker.minute_meant(self, work: Work, batch: Size, when: When) -> Minute {
+  claim if succeeds { result <= @mill.now }
+
+  // If the clocks showed that time at any minute while the task was open, that minute is chosen.
+  claim if succeeds and when is :at(shown) and @mill.batches.get(batch)?.open_task() is some(task) {
+    every minute in task.issued..=@mill.now {
+      time_of_day = (minute + @mill.day.utc_offset).floor_mod(24 * 60)
+      if task.work == work and time_of_day == shown.hour * 60 + shown.minute { result == minute }
+    }
+  }
+
+  minute: Int = match when {
+    :just_now => @mill.now
+    :on(date, shown) => @mill.day.minute_at(date, shown)
+    :at(shown) => {
+      if @mill.batches.get(batch)?.open_task() is some(task) and task.work == work {
+        if @mill.now - task.issued >= minutes_per_day { fail Refusal.needs_date }
+      }
+
+      @mill.now - @mill.day.minutes_since(shown, @mill.now)
+    }
+  }
+
+  if minute > @mill.now { fail Refusal.not_yet }
+  Minute.of(minute) else fail Refusal.before_issue
+}
+
+fn Worker.confirm(edit self, work: Work, batch: Size, when: When, edit said: Text) {
+  at = @minute_meant(work, batch, when)
   @mill.confirm(batch, work, at)
 
   done = "Batch {batch + 1} was {work.confirmation} at {@mill.day.clock(at)}."

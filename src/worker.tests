@@ -59,8 +59,19 @@ test "a confirmation can give an earlier time, and fermentation counts from then
 test "a pulping that's confirmed over a day late isn't taken to have been done today" {
   var worker = started([("a", 400_000)])
   before = copy worker.mill.batches
-  expect worker.step(1500, "pulped 1 00:40").contains("Refused")
+  expect worker.step(1500, "pulped 1 00:40").contains("Refused: that task is a day old or more")
+  expect worker.step(1500, "pulped 1 1970-01-02 01:01").contains("Refused: that time hasn't come")
+  expect worker.step(1500, "pulped 1 1969-12-31 23:59").contains("Refused: that's before the task")
+  expect worker.step(1500, "washed 1 00:40").contains("Refused: that batch has no such task open")
   expect worker.mill.batches == before
+  expect worker.step(1500, "pulped 1 1970-01-01 00:40")
+    .contains("was pulped at Jan 01 00:40. Its washing turn: Jan 02 01:00, overlong by 4h50m.")
+}
+
+test "a time needs its date from the minute that its task is a day old" {
+  var worker = started([("a", 400_000)])
+  (now, answer) = each((1439, "was pulped at Jan 01 00:00"), (1440, "Refused"))
+  expect worker.step(now, "pulped 1 00:00").contains(answer)
 }
 
 // Returns a worker whose one batch has just been given this task.
@@ -74,7 +85,7 @@ fn awaiting(work: Work, utc_offset: UtcOffset) -> Worker {
 
 type Wait = Int where 0 <= it <= 3000
 
-test "a typed time is recorded as the minute that it meant, or after a day's wait not at all" (
+test "a typed time is recorded as the minute that it meant, and after a day's wait it needs its date" (
   work: Work,
   utc_offset: UtcOffset,
   until_done: Wait,
@@ -86,13 +97,14 @@ test "a typed time is recorded as the minute that it meant, or after a day's wai
   punctual.advance_to(done)
   punctual.confirm(0, work, done)
 
-  shown = zone.format("%H:%M", Moment.from_seconds((done + utc_offset) * 60))
-  if worker.step(done + until_typed, "{work.confirmation} 1 {shown}").contains("Refused") {
+  (now, shown) = (done + until_typed, Moment.from_seconds((done + utc_offset) * 60))
+  if worker.step(now, "{work.confirmation} 1 {zone.format("%H:%M", shown)}").contains("Refused") {
     expect until_done + until_typed >= 1440
     expect worker.mill.batches == awaiting(work, utc_offset).mill.batches
-  } else {
-    expect confirmed_times(worker.mill.batches[0]) == confirmed_times(punctual.batches[0])
+    _ = worker.step(now, "{work.confirmation} 1 {zone.format("%Y-%m-%d %H:%M", shown)}")
   }
+
+  expect confirmed_times(worker.mill.batches[0]) == confirmed_times(punctual.batches[0])
 }
 
 fn confirmed_times(batch: Batch) -> List<Minute> {
