@@ -72,6 +72,14 @@ test "after a power cut, open tasks are repeated and not issued again" {
   })
 }
 
+test "the record shows a batch that turned overlong while the worker was stopped" {
+  with_tool(() => {
+    expect run_command("run day.json today", input: "pulped 1\n").exit_code == 3
+    move_clock(23h)
+    expect run_command("record today").stdout.contains("  Batch 1, by 3h00m: 400 kg of Ridge")
+  })
+}
+
 // Cuts the power as soon as the worker has said `text`, and returns what a new one then shows.
 fn shown_after_power_cut(process: HostProcess, text: Str) -> Text {
   expect says(process, text)
