@@ -6,6 +6,7 @@ import server/scenarios {
 }
 import ./main
 import ./samples { example_file }
+import ./units { length }
 
 with scenarios
 
@@ -77,6 +78,36 @@ test "the record shows a batch that turned overlong while the worker was stopped
     expect run_command("run day.json today", input: "pulped 1\n").exit_code == 3
     move_clock(23h)
     expect run_command("record today").stdout.contains("  Batch 1, by 3h00m: 400 kg of Ridge")
+  })
+}
+
+test "the record is of the present, whether or not a worker runs, and changes nothing" {
+  (is_running, minutes) = (each(false, true), each(1, 1200, 1201, 1560, 5000))
+  with_tool(() => {
+    // With no water, the batch stays in its tank, and the worker has hardly anything to say.
+    lines = "spring 0\nwater 0\npulped 1\n"
+    expect run_command("run day.json today", input: lines).exit_code == 3
+    if is_running { expect says(start_command("run day.json today"), "Plan at") }
+    saved = read_file("today/state.json")
+    move_clock(1m * minutes)
+
+    shown = run_command("record today").stdout
+    expect shown.contains("still in the tank, fermented {length(minutes)}")
+    expect shown.contains("Overlong fermentation: none") == (minutes <= 1200)
+    if minutes > 1200 {
+      expect shown.contains("  Batch 1, by {length(minutes - 1200)}: ")
+    }
+
+    if not is_running { expect read_file("today/state.json") == saved }
+  })
+}
+
+test "the record gives a reason for each lot whose limit passed while the worker was stopped" {
+  with_tool(() => {
+    expect run_command("run day.json today").exit_code == 3
+    move_clock(7h)
+    shown = run_command("record today").stdout
+    expect shown.count(" not pulped: ") == 4 and shown.count(" in batch ") == 1
   })
 }
 
