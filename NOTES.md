@@ -29,6 +29,7 @@
 - While a batch in a tank has no water in sight, or will be overlong for want of it, nothing more is pulped, not even the rest of a divided lot. That includes a batch that's made later by another's wait for water. Water more than 30 days off isn't in sight.
 - An issued task is never withdrawn. An overdue one gets a reminder every 30 minutes.
 - The day ends when every batch is spread, and every lot has been pulped or has passed its limit for pulping. The record gives the reason that first put a lot on its last hold.
+- `record` shows the day as it stands by the computer's clock, even if the worker is stopped. It saves nothing.
 - A day that's first run after every lot's limit for pulping is saved as finished, with each lot left as past that limit.
 - A day's file can't be changed once its folder has been started.
 - If the clock is set back, the mill's time stands still until it catches up.

@@ -81,7 +81,7 @@ fn publish(folder: Path, state: Worker, said: Str) {
   io.write_stdout(said)
 }
 
-fn this_minute() -> Minute { units.minute_of(Clock.now()) else fail CannotRun.clock_wrong }
+pub fn this_minute() -> Minute { units.minute_of(Clock.now()) else fail CannotRun.clock_wrong }
 
 // A read that loses the race keeps any part of a line for the next one.
 fn next_event(edit input: io.Reader) -> Event {

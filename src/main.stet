@@ -43,7 +43,7 @@ fn carry_out(command: Command) -> u8 {
     }
     :record(folder) => {
       state = store.load(folder.path()) else fail BadInput { message: "{folder}: no day is there" }
-      io.write_stdout(record.text(state))
+      io.write_stdout(record.text(state.as_of(live.this_minute())))
     }
   }
 

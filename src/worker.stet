@@ -68,6 +68,17 @@ pub fn Worker.begin(edit self, time: Minute) -> Text {
   said
 }
 
+// How things stand at `time`, if nothing has been heard or issued since the last step. A finished
+// day stays as it ended.
+pub fn Worker.as_of(self, time: Minute) -> Worker {
+  if @is_finished() { return self }
+
+  var later = copy self, unsaid = ""
+  later.mill.advance_to(time)
+  later.announce_holds(planner.plan(later.mill), edit unsaid)
+  later
+}
+
 fn Worker.say(self, edit said: Text, message: Str) {
   claim not said.is_empty()
 
