@@ -116,6 +116,20 @@ fn confirmed_times(batch: Batch) -> List<Minute> {
   }
 }
 
+test "a reading that was taken after a task ended doesn't lose that task's water again" {
+  var worker = started([("a", 400_000), ("b", 400_000)])
+  _ = worker.step(40, "pulped 1") + worker.step(80, "pulped 2") + worker.step(1000)
+  _ = worker.step(1050, "water 800")
+  expect worker.step(1050, "washed 1 17:10").contains("WASH 400 kg of L2")
+  expect worker.mill.reservoir.litres() == 800
+}
+
+test "the spring has been refilling the reservoir since a task ended, however late it's confirmed" {
+  var worker = started([("a", 400_000)])
+  _ = worker.step(40, "pulped 1") + worker.step(1000) + worker.step(1330, "washed 1 17:10")
+  expect worker.mill.reservoir.litres() == 2000 - 800 + 5 * 120
+}
+
 test "a wrong line is answered, and changes nothing" {
   var worker = started([("a", 400_000)])
   before = copy worker
