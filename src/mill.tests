@@ -80,3 +80,54 @@ test "a clock that goes back changes nothing" {
   mill.advance_to(mill.now - 60)
   expect mill == opened()
 }
+
+type Few = Int where 0 <= it <= 9
+type Happening = reading(Few) | spring(Few) | ends(is_wash: Bool) | is_confirmed(is_wash: Bool)
+
+data Job { batch: Size, work: Work, litres: Int, ended: Minute? = none, is_confirmed: Bool = false }
+
+// The real reservoir is followed minute by minute, while a pulping and a washing are both open.
+test "however late the tasks are confirmed, the mill ends up with the water that's really there" (
+  happenings: [(Few, Happening); 8],
+) {
+  var mill = opened()
+  mill.pulp(load_of(0, [(ridge, 400_000)]))
+  mill.advance_to(mill.now + 960)
+  mill.start_washing(0)
+  mill.start_pulping(load_of(1, [(gate, 90_000)]))
+
+  var jobs = [Job { batch: 1, work: :pulp, litres: 90 }, Job { batch: 0, work: :wash, litres: 800 }]
+  var drops = 2000 * 60, spring = 120
+  ending: [Happening] = [:ends(false), :ends(true), :is_confirmed(false), :is_confirmed(true)]
+  for (wait, happening) in happenings[..] + ending.map(each => (Few(0), each)) {
+    for _ in 0..=wait * 10 {
+      mill.advance_to(mill.now + 1)
+      drops = min(drops + spring, 2000 * 60)
+    }
+
+    match happening {
+      :reading(level) => {
+        drops = level * 220 * 60
+        mill.set_water(level * 220)
+      }
+      :spring(flow) => {
+        spring = flow * 101
+        mill.set_spring(flow * 101)
+      }
+      :ends(is_wash) => {
+        edit job = jobs[if is_wash { 1 } else { 0 }]
+        if job.ended is none { drops = max(drops - job.litres * 60, 0) }
+        job.ended = job.ended else mill.now
+      }
+      :is_confirmed(is_wash) => {
+        edit job = jobs[if is_wash { 1 } else { 0 }]
+        if job.ended is some(at) and not job.is_confirmed {
+          mill.confirm(job.batch, job.work, at)
+          job.is_confirmed = true
+        }
+      }
+    }
+  }
+
+  expect mill.reservoir == Reservoir { capacity: 2000, drops, spring }
+}
