@@ -23,7 +23,7 @@
 - A portion goes to the empty tank that takes the most of it, and of those the smallest. No batch is larger than one reservoir can pulp or wash, or than can be washed between the two limits on fermentation.
 - Lots of one variety share a tank only if they're pulped together, and the one that joins has been picked and fits whole. Joining can take a lot ahead of one that was picked earlier, but never takes a new lot ahead of a begun one that's still to be planned.
 - Beds fill in the order that they're listed, and none is freed during the day.
-- A task's water has to be in the reservoir when it's issued, and is subtracted when it's confirmed. So a `water` reading during a task is taken to include that task's water.
+- A task's water has to be in the reservoir when it's issued, and is subtracted once it's confirmed, as of the time that it ended. So a `water` reading is taken to include the water of each unconfirmed task, unless that task is then confirmed with a time before the reading.
 - Water only counts if it comes in time to wash a new batch between the limits on fermentation. A batch that's overlong only because the crew is late, or the washer is taken, doesn't stop the pulping.
 - Batches are washed oldest first. One that will be overlong anyway gives way to those that can be saved, if that leaves fewer unwashed, or else fewer overlong minutes in all.
 - While a batch in a tank has no water in sight, or will be overlong for want of it, nothing more is pulped, not even the rest of a divided lot. That includes a batch that's made later by another's wait for water. Water more than 30 days off isn't in sight.

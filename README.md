@@ -24,7 +24,7 @@ says anything, so after Ctrl-C or a power cut, the same command carries on.
 | Type | To |
 |-|-|
 | `pulped 1`, `washed 1`, `spread 1` | confirm a batch's task. Add a time, as in `pulped 1 14:35`, if it was done earlier. Once the task is a day old, a time needs its date: `pulped 1 2027-01-06 14:35` |
-| `water 700` | say how many litres the reservoir has now |
+| `water 700` | say how many litres the reservoir has now. Confirm any finished task first, or its water may be subtracted from the reading |
 | `spring 60` | say how many litres an hour the spring gives now |
 | `plan` | see the current plan |
 | `at 14:40` | move the clock on, in a rehearsal |

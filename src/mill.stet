@@ -2,6 +2,7 @@
 // by the methods here.
 import json { Json }
 import ./day { Day }
+import ./ledger { Change, Ledger }
 import ./units { Grams, Litres, Minute }
 import ./water { Reservoir }
 
@@ -63,6 +64,7 @@ pub type Mill {
   pub readonly reservoir: Reservoir,
   pub readonly unpulped: List<Int>,  // For each lot, the grams that aren't in a batch.
   pub readonly batches: List<Batch> = [],
+  ledger: Ledger? = none,  // It's only none in a day that was saved before ledgers were kept.
 }
   // A lot's portions, with what hasn't been pulped, add up to the whole.
   claim @unpulped.size == @day.lots.size
@@ -136,7 +138,7 @@ spec fn follows_from(stage: Stage, before: Stage) -> Bool {
 pub fn Mill.new(take day: Day, now: Minute) -> Mill {
   reservoir = Reservoir.new(day.water)
   unpulped = day.lots.map(lot => Int(lot.grams))
-  Mill { day, now, reservoir, unpulped }
+  Mill { day, now, reservoir, unpulped, ledger: Ledger { opened: now, opening: reservoir } }
 }
 
 // Whether time has passed, the spring has run, and nothing else has happened.
@@ -145,6 +147,7 @@ pub spec fn Mill.has_only_waited_since(self, before: Mill) -> Bool {
   @day == before.day
     and @unpulped == before.unpulped
     and @batches == before.batches
+    and @ledger == before.ledger
     and @now >= before.now
     and @reservoir.capacity == was.capacity
     and @reservoir.spring == was.spring
@@ -163,10 +166,26 @@ pub fn Mill.set_water(edit self, litres: Litres) {
   claim if succeeds { @reservoir.drops == litres * 60 }
 
   if litres > @reservoir.capacity { fail Refusal.overfull }
+  @note(@now, :reading(litres))
   @reservoir.drops = litres * water.drops_per_litre
 }
 
-pub fn Mill.set_spring(edit self, litres_per_hour: Litres) { @reservoir.spring = litres_per_hour }
+pub fn Mill.set_spring(edit self, litres_per_hour: Litres) {
+  @note(@now, :spring(litres_per_hour))
+  @reservoir.spring = litres_per_hour
+}
+
+// Takes out the water of a task that ended `at`, and works out what the reservoir has done since.
+fn Mill.draw(edit self, at: Minute, litres: Litres) {
+  @note(at, :drawn(litres))
+  @reservoir = @ledger?.reservoir_at(@now) else panic("a note opens the ledger")
+}
+
+fn Mill.note(edit self, at: Minute, change: Change) {
+  var kept = @ledger.take() else Ledger { opened: @now, opening: @reservoir }
+  kept.add(at, change)
+  @ledger = kept
+}
 
 // A batch holds its drying space from the moment that its pulping is issued.
 pub fn Mill.free_drying_grams(self) -> Int {
@@ -279,11 +298,11 @@ pub fn Mill.confirm(edit self, batch: Size, work: Work, at: Minute) {
   grams = @batches[batch].load.grams()
   match @batches[batch].stage {
     :pulping(_) => {
-      @reservoir.draw(@day.pulper.litres_for(grams))
+      @draw(at, @day.pulper.litres_for(grams))
       @batches[batch].stage = :fermenting(at)
     }
     :washing(pulped, _) => {
-      @reservoir.draw(@day.washer.litres_for(grams))
+      @draw(at, @day.washer.litres_for(grams))
       @batches[batch].stage = :spreading(pulped, at)
     }
     :spreading(pulped, washed) => @batches[batch].stage = :drying(pulped, washed, at)

@@ -1,3 +1,4 @@
+import json
 import zone
 import ./day { UtcOffset }
 import ./mill { Batch }
@@ -128,6 +129,23 @@ test "the spring has been refilling the reservoir since a task ended, however la
   var worker = started([("a", 400_000)])
   _ = worker.step(40, "pulped 1") + worker.step(1000) + worker.step(1330, "washed 1 17:10")
   expect worker.mill.reservoir.litres() == 2000 - 800 + 5 * 120
+}
+
+test "a reading from a task's last minute includes its water, unless it follows the confirmation" {
+  var worker = started([("a", 400_000)])
+  (first, second, litres) =
+    each(("water 900", "pulped 1 00:40", 500), ("pulped 1 00:40", "water 900", 900))
+  _ = worker.step(40, first) + worker.step(40, second)
+  expect worker.mill.reservoir.litres() == litres
+}
+
+test "a day that was saved with no ledger carries on, and its open task's water is taken out" {
+  var worker = started([("a", 400_000)])
+  _ = worker.step(60, "water 900")
+  (before, some(_)) = json.encode(worker).cut_text(`,"ledger":`) else panic("it has a ledger")
+  worker = json.decode<Worker>(before + `},"held":[null]}`)
+  _ = worker.step(90, "pulped 1 00:40")
+  expect worker.mill.reservoir.litres() == 900 + 60 - 400
 }
 
 test "a wrong line is answered, and changes nothing" {

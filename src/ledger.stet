@@ -1,0 +1,35 @@
+// What has happened to the reservoir, in the order that it happened. That's not always the order in
+// which it was heard of, since a task can be confirmed long after it ended.
+import ./units { Litres, Minute }
+import ./water { Reservoir, drops_per_litre }
+
+pub type Change = reading(Litres) | spring(Litres) | drawn(Litres)
+
+pub data Entry { at: Minute, change: Change }
+
+pub data Ledger { opened: Minute, opening: Reservoir, entries: List<Entry> = [] }
+
+// A change goes after any others of its minute. So a reading from the minute that a task ended is
+// taken to include that task's water, which is the safer guess. So is counting a task that ended
+// before the ledger was opened as ending then.
+pub fn Ledger.add(edit self, at: Minute, change: Change) {
+  entry = Entry { at: max(at, @opened), change }
+  @entries.insert(@entries.partition_point(other => other.at <= entry.at), entry)
+}
+
+// The reservoir at a time that's no earlier than the last entry.
+pub fn Ledger.reservoir_at(self, now: Minute) -> Reservoir {
+  var reservoir = @opening, time = @opened
+  for entry in @entries {
+    reservoir.fill_for(entry.at - time)
+    time = entry.at
+    match entry.change {
+      :reading(litres) => reservoir.drops = litres * drops_per_litre
+      :spring(litres_per_hour) => reservoir.spring = litres_per_hour
+      :drawn(litres) => reservoir.draw(litres)
+    }
+  }
+
+  reservoir.fill_for(now - time)
+  reservoir
+}
