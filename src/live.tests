@@ -44,6 +44,7 @@ test "the worker follows the clock and the crew at once, to the end of the day" 
     process.type_text("washed 3\nspread 3\n")
     expect process.wait_for_exit(1m) == 0
 
+    move_clock(2h)
     final = run_command("record today")
     expect final.stdout.starts_with("Final record") and process.stdout().ends_with(final.stdout)
     expect run_command("run day.json today") == final

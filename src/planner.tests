@@ -134,6 +134,14 @@ test "a tank isn't kept waiting for a lot that hasn't been picked" {
   expect first_plan(day).lots_by_run() == [[0], [1]]
 }
 
+test "a lot doesn't join a tank if that would take the first one past its limit for pulping" {
+  var day = day_with([("a", 100_000), ("a", 100_000)])
+  day.lots[1].picked = 10
+  day.limits.pulp_within = 30
+  expect plan(Mill.new(day, 10)).lots_by_run() == [[0, 1]]
+  expect plan(Mill.new(day, 11)).lots_by_run() == [[0], [1]]
+}
+
 // Pulps part of a lot, as if the rest had then been held.
 fn Mill.begin_lot(edit self, lot: Size, grams: Grams) {
   @start_pulping(Load { tank: @batches.size, portions: [Portion { lot, grams }] })

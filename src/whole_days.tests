@@ -3,6 +3,7 @@
 import json
 import ./day { Day, Limits, Lot, Machine, Place, Supply }
 import ./mill { Work }
+import ./planner
 import ./record
 import ./units { length }
 import ./worker { Worker }
@@ -100,6 +101,7 @@ fn Farm.follow(edit self, said: Str) {
   if said.is_empty() { return }
   @saved = json.encode(@worker)
   @check_overlong_in_record()
+  @check_plan()
   expect not said.contains("Refused") and not said.contains("Not understood")
   for order in said.lines() {
     reply = order.cut_text("Then type: ").1 else continue
@@ -117,6 +119,25 @@ fn Farm.check_overlong_in_record(self) {
     listed = text.cut_text("  Batch {batch}, by ").1
     expect (listed is not none) == (over > 0)
     if listed is some(rest) { expect rest.starts_with("{length(over)}: ") }
+  }
+}
+
+// The claims don't say that a planned load's tank is empty by then, or that its cherry is fresh.
+fn Farm.check_plan(self) {
+  (mill, plan) = (@worker.mill, planner.plan(@worker.mill))
+  for index, run in plan.runs {
+    (tank, start) = (run.load.tank, run.pulp.start)
+    expect plan.runs[..index].all(earlier => earlier.load.tank != tank or earlier.wash.end <= start)
+    for turn in plan.turns {
+      if mill.batches[turn.batch].load.tank == tank {
+        expect turn.slot is some(slot) and slot.end <= start
+      }
+    }
+
+    for portion in run.load.portions {
+      picked = mill.day.lots[portion.lot].picked
+      expect picked <= start and run.pulp.end <= picked + mill.day.limits.pulp_within
+    }
   }
 }
 
