@@ -8,13 +8,27 @@ pub type Change = reading(Litres) | spring(Litres) | drawn(Litres)
 pub data Entry { at: Minute, change: Change }
 
 pub data Ledger { opened: Minute, opening: Reservoir, entries: List<Entry> = [] }
+  where can_be_followed(opened, opening.capacity, entries), "has an entry that can't be so"
+
+fn can_be_followed(opened: Minute, capacity: Litres, entries: [Entry]) -> Bool {
+  var time = opened
+  for entry in entries {
+    if entry.at < time or (entry.change is :reading(litres) and litres > capacity) { return false }
+    time = entry.at
+  }
+
+  true
+}
 
 // A change goes after any others of its minute. So a reading from the minute that a task ended is
 // taken to include that task's water, which is the safer guess. So is counting a task that ended
 // before the ledger was opened as ending then.
 pub fn Ledger.add(edit self, at: Minute, change: Change) {
-  entry = Entry { at: max(at, @opened), change }
-  @entries.insert(@entries.partition_point(other => other.at <= entry.at), entry)
+  claim @opened == old @opened
+  claim every entry in @entries { (old @entries).has(entry) or entry.at == max(at, @opened) }
+
+  added = Entry { at: max(at, @opened), change }
+  @entries.insert(@entries.partition_point(other => other.at <= added.at), added)
 }
 
 // The reservoir at a time that's no earlier than the last entry.

@@ -265,3 +265,20 @@ test "a saved day whose weights don't add up is refused" {
     expect run_command("record today").stderr.contains("the saved day is damaged")
   })
 }
+
+test "a saved day whose ledger can't be followed is refused" {
+  (from, to) = each(
+    (`"opened":30064860`, `"opened":30064861`),
+    (`"at":30064860`, `"at":30064859`),
+    (`"at":30064860`, `"at":30064861`),
+    (`"reading":1999`, `"reading":2001`),
+  )
+  with_tool(() => {
+    expect run_command("run day.json today", input: "water 1999\n").exit_code == 3
+    saved = read_file("today/state.json") else panic("it was saved")
+    expect saved.contains(from)
+    write_file("today/state.json", saved.replace(from, to))
+    result = run_command("run day.json today", input: "pulped 1\n")
+    expect result.exit_code == 1 and result.stderr.contains("the saved day is damaged")
+  })
+}

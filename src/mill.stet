@@ -113,6 +113,11 @@ pub type Mill {
     }
   }
 
+  // Nothing in the ledger is still to come.
+  claim if @ledger is some(kept) {
+    kept.opened <= @now and every entry in kept.entries { entry.at <= @now }
+  }
+
   // No task is withdrawn, and no confirmed time is changed.
   claim every method {
     @day == old @day and @batches.size >= old @batches.size and every index, was in old @batches {
@@ -177,11 +182,15 @@ pub fn Mill.set_spring(edit self, litres_per_hour: Litres) {
 
 // Takes out the water of a task that ended `at`, and works out what the reservoir has done since.
 fn Mill.draw(edit self, at: Minute, litres: Litres) {
+  proved require at <= @now
+
   @note(at, :drawn(litres))
   @reservoir = @ledger?.reservoir_at(@now) else panic("a note opens the ledger")
 }
 
 fn Mill.note(edit self, at: Minute, change: Change) {
+  proved require at <= @now
+
   var kept = @ledger.take() else Ledger { opened: @now, opening: @reservoir }
   kept.add(at, change)
   @ledger = kept
