@@ -41,7 +41,7 @@ Copy [examples/day.json](examples/day.json). Every weight is in grams of picked 
 | `opens` | when pulping may begin. Times are shown with this one's offset from UTC |
 | `limits.pulp_within` | how soon after picking a lot has to have been pulped |
 | `limits.ferment_at_least`, `ferment_at_most` | the shortest and the longest fermentation |
-| `limits.spare` | how long before the longest a new batch's washing is planned to end (optional) |
+| `limits.spare` | how long before the longest a new batch's washing is planned to end (optional). It's also the margin for a pulping that ends early |
 | `water` | the reservoir's size, what it holds when the worker is first started, and the spring's flow |
 | `pulper`, `washer` | each one's speed, and the litres that it takes for a tonne |
 | `tanks`, `beds` | their names, and how much cherry's beans each holds |
@@ -50,13 +50,14 @@ Copy [examples/day.json](examples/day.json). Every weight is in grams of picked 
 ## What's proved, and what isn't
 
 Proved:
-- No plan puts two varieties in one tank.
+- No planned load mixes two varieties. That its tank is empty is checked as it's pulped.
 - In every plan, a lot's portions add up to exactly what's left of it, or else the lot is held and
   has none. Through the day, its batches and what hasn't been pulped add up to the whole.
 - A batch's shares of the beds add up to the batch, and all the batches together give no bed more
   than it holds.
 - The mill accepts a confirmation just when that task was open at that time. One that it refuses
-  changes nothing, and it never withdraws a task or changes a confirmed time.
+  changes nothing, and it never withdraws a task or changes a confirmed time. A time that's typed
+  without a date is never put on the wrong one of the days that the task was open.
 - Whenever the worker changes more than the time and the spring's inflow, it has something to say,
   and `run` prints nothing until that state has been saved, in a form that reads back the same. A
   saved day that can't be read is never replaced by a new one. The proof stops at the call that
@@ -69,7 +70,7 @@ proved that nothing which breaks these rules gets past the checks:
 - The current plan has water and drying space for all that's left of each lot being pulped, on top
   of the coffee in the tanks. [src/coverage.stet](src/coverage.stet) spells that out:
   - Followed minute by minute, the reservoir holds each planned task's water when that task starts.
-    This supposes that the reported level and flow are right, and that tasks keep to their times.
+    This supposes that the worker's level and flow are right, and that tasks keep to their times.
   - Neither machine is hurried, or is given two loads at once.
   - Each new batch's washing lies between the limits on fermentation. A batch that's already in a
     tank is only planned to be overlong if the washer has no room for it sooner.
@@ -78,13 +79,17 @@ proved that nothing which breaks these rules gets past the checks:
 
 Only tested, much of it on generated days whose model crew goes by the printed orders alone:
 - That the planner admits lots that fit, and never trips those checks.
-- That with a punctual crew and a steady spring, no lot is left half pulped or ferments too long.
+- That a plan only fills tanks that will be empty, and pulps a lot between its picking and its limit.
+- That the worker's level follows the readings, the spring and each task's water, however late a
+  task is confirmed.
+- That with a steady spring and a crew that's neither late nor early, no lot is left half pulped or
+  ferments too long.
 - That a new lot doesn't take a begun one's place in the plan, even by sharing a tank.
 - That a washing's water is there when it's issued, and that pulping stops when one batch's wait
   for water would make another overlong.
 - That the orders name the right coffee, tanks, beds and litres.
 - That the record shows every overlong fermentation, and gives a reason for each lot that's left.
-- The reading of the day's file and the crew's lines, the washing turns and the warnings.
+- The reading of the day's file and the crew's lines and dates, the washing turns and the warnings.
 - That nothing the crew was told is lost in a kill, a power cut or a failing disk.
 
 [NOTES.md](NOTES.md) has the open questions and the finer rules.
