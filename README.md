@@ -46,6 +46,7 @@ Copy [examples/day.json](examples/day.json). Every weight is in grams of picked 
 | `pulper`, `washer` | each one's speed, and the litres that it takes for a tonne |
 | `tanks`, `beds` | their names, and how much cherry's beans each holds |
 | `lots` | each one's name, variety and weight, and when it was or will be `picked`: a time of day on the date of `opens`, or a full time like that one |
+| `open_until` | a time, written like `picked`, before which the day doesn't end, even with no lots (optional) |
 
 ## What's proved, and what isn't
 

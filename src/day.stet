@@ -35,6 +35,7 @@ pub data Day {
   tanks: List<Place>,
   beds: List<Place>,
   lots: List<Lot>,
+  open_until: Minute? = none,  // The day doesn't end before this, since more lots may come.
 }
 
 pub type UtcOffset = Int where -1440 < it < 1440

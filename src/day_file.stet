@@ -16,6 +16,7 @@ data DayFile is Json {
   tanks: List<Place>,
   beds: List<Place>,
   lots: List<LotEntry>,
+  open_until: Text? = none,
 }
 
 data LimitsEntry {
@@ -39,8 +40,7 @@ pub fn parse(source: [u8]) -> Day {
 
   var lots = List<Lot>()
   for index, lot in file.lots {
-    picked = parse_picked(lot.picked, midnight)
-      else fail bad("lots[{index}].picked", "must be a time such as 11:30, or one like `opens`")
+    picked = parse_time("lots[{index}].picked", lot.picked, midnight)
     lots.push(Lot { name: lot.name, variety: lot.variety, grams: lot.grams, picked })
   }
 
@@ -54,6 +54,7 @@ pub fn parse(source: [u8]) -> Day {
     tanks: file.tanks,
     beds: file.beds,
     lots,
+    open_until: file.open_until.map(text => parse_time("open_until", text, midnight)),
   }
 }
 
@@ -73,12 +74,13 @@ fn parse_timestamp(text: Str) -> (Minute, time.Offset)? {
 }
 
 // A time of day is on the date that the mill opens.
-fn parse_picked(text: Str, midnight: Int) -> Minute? {
-  if time.TimeOfDay.parse(text) is some(clock) {
-    return Minute.of(midnight + clock.hour * 60 + clock.minute)
+fn parse_time(field: Str, text: Str, midnight: Int) -> Minute {
+  minute = match time.TimeOfDay.parse(text) {
+    some(clock) => Minute.of(midnight + clock.hour * 60 + clock.minute)
+    none => parse_timestamp(text).map(zoned => zoned.0)
   }
 
-  (try parse_timestamp(text)).0
+  minute else fail bad(field, "must be a time such as 11:30, or one like `opens`")
 }
 
 fn parse_limits(entry: LimitsEntry) -> Limits {

@@ -1,4 +1,4 @@
-import ./samples { example_day, example_file }
+import ./samples { example_day, example_file, file_open_until }
 
 fn parse_edited(from: Str, to: Str) -> Day {
   expect example_file.contains(from)
@@ -32,6 +32,13 @@ test "a lot may be picked after the opening" {
 test "a lot may have been picked on another date" {
   day = parse_edited(`"11:00"`, `"2027-01-05T23:30:00-05:00"`)
   expect day.clock(day.lots[0].picked) == "Jan 05 23:30"
+}
+
+test "open_until is optional, and is written like a time of picking" {
+  day = parse(file_open_until(each("18:00", "2027-01-06T23:00:00Z")))
+  expect day.open_until == day.opens + 240 and example_day().open_until is none
+  expect refusal(`"lots"`, `"open_until": "6pm", "lots"`)
+    == "\"open_until\": must be a time such as 11:30, or one like `opens`"
 }
 
 test "a mistake is refused, and its field is named" {

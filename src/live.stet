@@ -49,8 +49,9 @@ pub fn run(take day: Day, folder: Path) -> Bool {
       :input_failed(e) => fail e
     }
 
+    // A day that ends at `open_until` has nothing to say, but its end is saved all the same.
     said = state.step(this_minute(), line)
-    if not said.is_empty() { publish(folder, state, said) }
+    if not said.is_empty() or state.is_finished() { publish(folder, state, said) }
   }
 
   io.write_stdout(record.text(state))

@@ -5,13 +5,16 @@ import server/scenarios {
   set_disk_fault, start_command, wait, write_file,
 }
 import ./main
-import ./samples { example_file }
+import ./samples { example_file, file_open_until }
 import ./units { length }
 
 with scenarios
 
-const day_file =
-  example_file.utf8_lossy().replace("2027-01-06T14:00:00-05:00", "2027-03-01T14:00:00+05:00")
+fn opening_now(file: Str) -> Text {
+  file.replace("2027-01-06T14:00:00-05:00", "2027-03-01T14:00:00+05:00")
+}
+
+const day_file = opening_now(example_file.utf8_lossy())
 
 fn with_tool(scene: fn()) {
   scenarios.run(main.main, autostart: false, files: [("day.json", day_file)], scene)
@@ -280,5 +283,20 @@ test "a saved day whose ledger can't be followed is refused" {
     write_file("today/state.json", saved.replace(from, to))
     result = run_command("run day.json today", input: "pulped 1\n")
     expect result.exit_code == 1 and result.stderr.contains("the saved day is damaged")
+  })
+}
+
+test "a day that ends at open_until is saved as it ended" {
+  with_tool(() => {
+    write_file("day.json", opening_now(file_open_until("14:30")))
+    process = start_command("run day.json today")
+    wait(29m)
+    expect process.exit_code() is none and process.wait_for_exit(2m) == 0
+
+    power_loss()
+    move_clock(each(2h, -2h))
+    stdout = "Final record, at Mar 01 14:30\nOverlong fermentation: none\n"
+    expect process.stdout().ends_with(stdout)
+    expect run_command(each("record today", "run day.json today")) == CommandResult { stdout }
   })
 }

@@ -28,8 +28,9 @@ pub fn Worker.new(take day: Day, now: Minute) -> Worker {
   Worker { mill: Mill.new(day, now), held }
 }
 
-// Whether all that was pulped is on the beds, and nothing more can be pulped.
+// Whether all that was pulped is on the beds, and nothing more is awaited or can be pulped.
 pub fn Worker.is_finished(self) -> Bool {
+  if @mill.day.open_until is some(until) and @mill.now < until { return false }
   @mill.batches.all(batch => batch.stage is :drying(_, _, _))
     and every lot, grams in @mill.unpulped { grams == 0 or @mill.now >= @mill.day.pulp_by(lot) }
 }

@@ -232,3 +232,16 @@ test "the crew is warned once, in the first minute that a fermentation is overlo
     == "[Jan 01 20:41] OVERLONG: batch 1 has fermented for more than 20h00m.\n"
   expect worker.step(1241) == "" and worker.step(1242) == ""
 }
+
+test "a day with nothing to do stays open until its time, and no longer" {
+  var worker = Worker.new(Day { ..day_with([]), open_until: 240 }, 0)
+  expect worker.step(239) == "" and not worker.is_finished()
+  expect worker.step(240) == "" and worker.is_finished()
+  expect Worker.new(day_with([]), 0).is_finished()
+}
+
+test "open_until doesn't cut the day's work short" {
+  var worker = Worker.new(Day { ..day_with([("a", 500_000)]), open_until: 10 }, 0)
+  _ = worker.step(0)
+  expect worker.step(40, "pulped 1").contains("PULP 100 kg") and not worker.is_finished()
+}
