@@ -26,6 +26,7 @@ says anything, so after Ctrl-C or a power cut, the same command carries on.
 | `pulped 1`, `washed 1`, `spread 1` | confirm a batch's task. Add a time, as in `pulped 1 14:35`, if it was done earlier. Once the task is a day old, a time needs its date: `pulped 1 2027-01-06 14:35` |
 | `water 700` | say how many litres the reservoir has now. Confirm any finished task first, or its water may be subtracted from the reading |
 | `spring 60` | say how many litres an hour the spring gives now |
+| `lot Top Field, Caturra, 85.5, 11:30` | add a lot, by its name, variety, kilograms and time of picking. A time alone is when the clocks last showed it. With a date, as in `2027-01-06 17:00`, it may be in the future |
 | `plan` | see the current plan |
 | `at 14:40` | move the clock on, in a rehearsal |
 

@@ -1,5 +1,6 @@
 // What the farmer says about a day: its lots, the equipment and the timing limits.
 import time
+import unicode
 import zone
 import ./units { Grams, Litres, Minute, Span, minutes_per_day }
 
@@ -9,7 +10,13 @@ fn is_name(text: Str) -> Bool {
   not text.is_blank() and text.char_list().all(c => not c.is_unsafe_to_print())
 }
 
-pub data Lot { name: Name, variety: Name, grams: Grams, picked: Minute }
+pub data Lot {
+  name: Name,
+  variety: Name,
+  grams: Grams,
+  picked: Minute,
+  added: Minute? = none,  // when the crew typed it, if it isn't from the day's file
+}
 
 // A fermentation tank or a drying bed.
 pub data Place { name: Name, grams: Grams }
@@ -39,6 +46,21 @@ pub data Day {
 }
 
 pub type UtcOffset = Int where -1440 < it < 1440
+
+// The day as its file gave it, before the crew changed its lots.
+pub fn Day.as_filed(self) -> Day { Day { ..self, lots: @lots.filter(lot => lot.added is none) } }
+
+pub fn Day.find_lot(self, name: Str) -> Size? {
+  key = unicode.name_key(name)
+  @lots.find_where(lot => unicode.name_key(lot.name) == key)
+}
+
+// A typed variety takes the day's spelling, unless the day has two that differ only in case.
+pub fn Day.spelling_of(self, variety: Name) -> Name {
+  key = unicode.name_key(variety)
+  alike = @lots.map(lot => lot.variety).filter(known => unicode.name_key(known) == key)
+  if alike.first() is some(first) and alike.all(other => other == first) { first } else { variety }
+}
 
 // A machine's time and water are both rounded up.
 pub fn Machine.minutes_for(self, grams: Int) -> Int { (grams * 60).ceil_div(@grams_per_hour) }

@@ -62,7 +62,7 @@ fn open(take day: Day, folder: Path) -> Worker {
   now = this_minute()
   saved = store.load(folder)
   if saved is some(earlier) {
-    if earlier.mill.day != day { fail CannotRun.other_day }
+    if earlier.mill.day.as_filed() != day { fail CannotRun.other_day }
     if earlier.is_finished() { return earlier }
   }
 

@@ -129,6 +129,7 @@ test "every kind of report outlasts a power cut that comes just after it's ackno
     ("spread 1", "Batch 1 was spread", "batch spread Mar 02 06:00 on Patio (400 kg)"),
     ("water 1999", "The reservoir has 1999 L", "with 1999 L of water"),
     ("spring 121", "The spring gives 121 L", "a spring of 121 L"),
+    ("lot New, a, 5, 05:00", "Added 5 kg", "a, picked Mar 02 05:00\n  added Mar 02 06:00\n"),
   )
   with_tool(() => {
     expect run_command("run day.json today", input: "pulped 1\npulped 2\n").exit_code == 3
@@ -298,5 +299,22 @@ test "a day that ends at open_until is saved as it ended" {
     stdout = "Final record, at Mar 01 14:30\nOverlong fermentation: none\n"
     expect process.stdout().ends_with(stdout)
     expect run_command(each("record today", "run day.json today")) == CommandResult { stdout }
+  })
+}
+
+test "a day whose lots have changed carries on from its original file, and from no other" {
+  (line, from, to) = each(
+    (
+      "lot New, a, 5, 13:00",
+      `"13:00" }`,
+      `"13:00" }, { "name": "New", "variety": "a", "grams": 5000, "picked": "13:00" }`,
+    ),
+    ("plan", `"lots"`, `"open_until": "18:00", "lots"`),
+  )
+  with_tool(() => {
+    expect run_command("run day.json today", input: "{line}\n").exit_code == 3
+    write_file("other.json", day_file.replace(from, to))
+    expect run_command("run other.json today").stderr.contains("a different day file")
+    expect run_command("run day.json today").exit_code == 3
   })
 }

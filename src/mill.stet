@@ -1,7 +1,7 @@
 // Where every gram of the day's coffee is. This is all of the worker's state, and it only changes
 // by the methods here.
 import json { Json }
-import ./day { Day }
+import ./day { Day, Lot, Name }
 import ./ledger { Change, Ledger }
 import ./units { Grams, Litres, Minute }
 import ./water { Reservoir }
@@ -56,7 +56,12 @@ pub table Refusal | reason: Str {
   not_yet         | "that time hasn't come yet"
   needs_date      | "that task is a day old or more, so put the date first, as YYYY-MM-DD HH:MM"
   overfull        | "that's more than the reservoir holds"
+  name_taken      | "that name is taken"
+  past_limit      | "that lot is past the limit for pulping"
 }
+
+// A typed date is beyond the range of a Minute.
+pub data TimeOutOfRange {}
 
 pub type Mill {
   pub readonly day: Day,
@@ -120,10 +125,13 @@ pub type Mill {
 
   // No task is withdrawn, and no confirmed time is changed.
   claim every method {
-    @day == old @day and @batches.size >= old @batches.size and every index, was in old @batches {
+    @batches.size >= old @batches.size and every index, was in old @batches {
       @batches[index].load == was.load and follows_from(@batches[index].stage, was.stage)
     }
   }
+
+  // Only the day's lots change, and the file that it began with can always be recognized.
+  claim every method { @day.as_filed() == (old @day).as_filed() }
 
 pub Mill is Json
 
@@ -164,6 +172,18 @@ pub fn Mill.advance_to(edit self, time: Minute) {
   if time <= @now { return }
   @reservoir.fill_for(time - @now)
   @now = time
+}
+
+pub fn Mill.add_lot(edit self, name: Name, variety: Name, grams: Grams, picked: Int) {
+  claim if fails { identical(self, old self) }
+
+  if @day.find_lot(name) is not none { fail Refusal.name_taken }
+  if @now >= picked + @day.limits.pulp_within { fail Refusal.past_limit }
+  minute = Minute.of(picked) else fail TimeOutOfRange {}
+
+  lot = Lot { name, variety: @day.spelling_of(variety), grams, picked: minute, added: @now }
+  @day.lots.push(lot)
+  @unpulped.push(grams)
 }
 
 pub fn Mill.set_water(edit self, litres: Litres) {

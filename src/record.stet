@@ -44,6 +44,8 @@ fn trace_lot(state: Worker, lot: Size) -> List<Text> {
   var lines: List<Text> = [
     "{whole.name}: {weight(whole.grams)} of {whole.variety}, picked {picked}",
   ]
+  if whole.added is some(at) { lines.push("  added {mill.day.clock(at)}") }
+
   for index, batch in mill.batches {
     grams = batch.load.grams_of(lot)
     if grams == 0 { continue }

@@ -1,15 +1,25 @@
 // What the crew can type.
 import time
+import unicode
+import ./day { Name }
 import ./mill { Work }
-import ./units { Litres }
+import ./units { Grams, Litres, parse_weight }
 
-pub type Report = done(work: Work, batch: Size, at: When) | water(Litres) | spring(Litres) | plan
+pub type Report =
+  | done(work: Work, batch: Size, at: When)
+  | water(Litres)
+  | spring(Litres)
+  | lot(Arrival)
+  | plan
 
-// When a task was done, by the farm's clocks.
+pub data Arrival { name: Name, variety: Name, grams: Grams, picked: When }
+
+// When a task was done or a lot was picked, by the farm's clocks.
 pub type When = just_now | at(time.TimeOfDay) | on(time.Date, time.TimeOfDay)
 
 pub const help = "Type pulped N, washed N or spread N (with HH:MM or YYYY-MM-DD HH:MM if it was "
-  + "earlier), water LITRES, spring LITRES-AN-HOUR or plan."
+  + "earlier), water LITRES, spring LITRES-AN-HOUR or plan. For a lot, type "
+  + "lot NAME, VARIETY, KG, HH:MM (when it was picked, or YYYY-MM-DD HH:MM)."
 
 pub fn parse(line: Str) -> Report? {
   lowered = line.lower_ascii()
@@ -18,10 +28,28 @@ pub fn parse(line: Str) -> Report? {
     ["plan"] => :plan
     ["water", litres] => :water(try parse_litres(litres))
     ["spring", litres] => :spring(try parse_litres(litres))
+    ["lot", ..] => :lot(try parse_arrival(after_first_word(line)))
     [word, number, ..] => {
       :done(try parse_work(word), try parse_batch(number), try parse_when(words[2..]))
     }
     else => none
+  }
+}
+
+// Names keep their case and their spaces, so they're read from the line as it was typed.
+fn after_first_word(line: Str) -> Str {
+  text = line.trim()
+  text[text.bytes.find_where(byte => byte.is_space()) else text.size..].trim()
+}
+
+fn parse_arrival(text: Str) -> Arrival? {
+  [name, variety, kilos, picked] = text.split(',').map(part => unicode.trim(part)) else return none
+  if picked.is_empty() { return none }
+  Arrival {
+    name: try Name.of(name),
+    variety: try Name.of(variety),
+    grams: try parse_weight(kilos),
+    picked: try parse_when(picked.words().list()),
   }
 }
 
@@ -49,6 +77,12 @@ expect parse("pulped 1 14:40")
 
 expect parse("water 0") == :water(0) and parse("spring 45") == :spring(45)
 
+test "a lot's name and variety keep their case and inner spaces" {
+  :lot(arrival) = parse(" LOT\tTop  Field ,Pink Bourbon,  85.5 , 11:30 ") else panic("it's a lot")
+  expect arrival.name == "Top  Field" and arrival.variety == "Pink Bourbon"
+  expect arrival.grams == 85_500 and arrival.picked is :at(_)
+}
+
 test "anything else is no report" {
   expect parse(
     each(
@@ -64,6 +98,16 @@ test "anything else is no report" {
       "water 1000000001",
       "spring 5 6",
       "spread 99999999999999999999",
+      "lot",
+      "lot A, a, 1",
+      "lot A, a, 1,",
+      "lot A, a, 1, 11:30,",
+      "lot A, a, 1,5, 11:30",
+      "lot , a, 1, 11:30",
+      "lot A, , 1, 11:30",
+      "lot A\tB, a, 1, 11:30",
+      "lot A, a, 0, 11:30",
+      "lot A, a, 1, 2027-01-06",
     )
   ) is none
 }

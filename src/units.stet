@@ -24,9 +24,31 @@ pub fn weight(grams: Int) -> Text {
   "{grams / 1000}{decimals[..kept]} kg"
 }
 
+// Reads kilograms with up to three decimals, such as "85.5".
+pub fn parse_weight(text: Str) -> Grams? {
+  (kilos, after_point) = text.cut('.')
+  decimals = after_point else "0"
+  if kilos.is_empty() or not (1 <= decimals.size <= 3) { return none }
+  Grams.of(try "{kilos}{decimals.pad_end(3, '0')}".parse_digits(10))
+}
+
 pub fn length(minutes: Int) -> Text {
   if minutes < 60 { "{minutes}m" } else { "{minutes / 60}h{(minutes % 60).zero_pad(2)}m" }
 }
 
 expect weight(400_000) == "400 kg" and weight(180_250) == "180.25 kg" and weight(1) == "0.001 kg"
 expect length(59) == "59m" and length(60) == "1h00m" and length(1205) == "20h05m"
+expect parse_weight("0.001") == 1 and parse_weight("1000000000.000") == 1_000_000_000_000
+
+test "a weight that's shown can be typed" (grams: Grams) {
+  expect parse_weight(weight(grams).trim_suffix(" kg")) == grams
+}
+
+test "a weight is above zero, within the limit and to the gram" {
+  expect parse_weight(each("0", "0.000", "1000000000.001", "99999999999999999999", "1.0000"))
+    is none
+}
+
+test "a weight has only digits and a point" {
+  expect parse_weight(each("", ".5", "5.", "1.2.", "-1", "+1", "1.-1", "1e3", "1_0", "5kg")) is none
+}

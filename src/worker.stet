@@ -4,10 +4,10 @@ import json { Json }
 import ./admission
 import ./alerts
 import ./day { Day }
-import ./mill { Mill, Refusal, Work }
+import ./mill { Mill, Refusal, TimeOutOfRange, Work }
 import ./planner { Hold, Plan }
-import ./reports { Report, When }
-import ./units { Minute, minutes_per_day }
+import ./reports { Arrival, Report, When }
+import ./units { Minute, minutes_per_day, weight }
 import ./washing { Turn }
 import ./wording
 
@@ -22,6 +22,8 @@ pub Worker is Json { is_saved = true }
 // `why` is what first kept the lot out of the plan, since in the end every held lot just runs out
 // of time. It's final once the limit for pulping has passed.
 pub data Held { why: Hold, is_final: Bool }
+
+const not_understood = "Not understood. " + reports.help
 
 pub fn Worker.new(take day: Day, now: Minute) -> Worker {
   held = List<Held?>.filled(day.lots.size, none)
@@ -89,9 +91,15 @@ fn Worker.say(self, edit said: Text, message: Str) {
 fn Worker.hear(edit self, line: Str, edit said: Text) {
   claim if said.is_empty() { identical(self, old self) }
 
-  report = reports.parse(line) else return @say(edit said, "Not understood. {reports.help}")
+  report = reports.parse(line) else return @say(edit said, not_understood)
   before = washing.rota(@mill).turns
-  @apply(report, edit said) catch refusal { return @say(edit said, "Refused: {refusal.reason}.") }
+  @apply(report, edit said) catch failure {
+    return match failure {
+      Refusal(refusal) => @say(edit said, "Refused: {refusal.reason}.")
+      TimeOutOfRange(_) => @say(edit said, not_understood)
+    }
+  }
+
   @announce_turns(before, report, edit said)
 }
 
@@ -107,7 +115,7 @@ fn Worker.announce_turns(self, before: [Turn], report: Report, edit said: Text) 
       :done(_, batch, _) => {
         batch != turn.batch and turn.minutes_over()?.sign() != was.minutes_over()?.sign()
       }
-      :plan => false
+      :lot(_) | :plan => false
     }
 
     if is_news {
@@ -146,7 +154,43 @@ fn Worker.apply(edit self, report: Report, edit said: Text) {
       @mill.set_spring(litres)
       @say(edit said, "The spring gives {litres} L an hour.")
     }
+    :lot(arrival) => @add_lot(arrival, edit said)
     :plan => said += wording.overview(@mill, planner.plan(@mill))
+  }
+}
+
+fn Worker.add_lot(edit self, arrival: Arrival, edit said: Text) {
+  @mill.add_lot(arrival.name, arrival.variety, arrival.grams, @minute_shown(arrival.picked))
+  @held.push(none)
+
+  index = @held.size - 1
+  lot = @mill.day.lots[index]
+  coffee = "{weight(lot.grams)} of {lot.name} ({lot.variety})"
+  @say_standing(index, "Added {coffee}, picked {@mill.day.clock(lot.picked)}.", edit said)
+}
+
+// Answers news of a lot, and says where that lot now stands, whatever the crew was told before.
+fn Worker.say_standing(edit self, lot: Size, answer: Str, edit said: Text) {
+  claim not said.is_empty()
+
+  plan = planner.plan(@mill)
+  if plan.runs.first_where(run => run.load.grams_of(lot) > 0) is some(run) {
+    @say(edit said, "{answer} Its pulping turn: {@mill.day.clock(run.pulp.start)}.")
+  } else {
+    @say(edit said, answer)
+  }
+
+  is_final = @mill.now >= @mill.day.pulp_by(lot)
+  @held[lot] = plan.holds[lot].map(why => Held { why, is_final })
+  if plan.holds[lot] is some(why) { @say(edit said, wording.hold(@mill, lot, why)) }
+}
+
+// A time without a date is when the clocks last showed it.
+fn Worker.minute_shown(self, when: When) -> Int {
+  match when {
+    :just_now => @mill.now
+    :on(date, shown) => @mill.day.minute_at(date, shown)
+    :at(shown) => @mill.now - @mill.day.minutes_since(shown, @mill.now)
   }
 }
 
@@ -163,18 +207,11 @@ fn Worker.minute_meant(self, work: Work, batch: Size, when: When) -> Minute {
     }
   }
 
-  minute: Int = match when {
-    :just_now => @mill.now
-    :on(date, shown) => @mill.day.minute_at(date, shown)
-    :at(shown) => {
-      if @mill.batches.get(batch)?.open_task() is some(task) and task.work == work {
-        if @mill.now - task.issued >= minutes_per_day { fail Refusal.needs_date }
-      }
-
-      @mill.now - @mill.day.minutes_since(shown, @mill.now)
-    }
+  if when is :at(_) and @mill.batches.get(batch)?.open_task() is some(task) and task.work == work {
+    if @mill.now - task.issued >= minutes_per_day { fail Refusal.needs_date }
   }
 
+  minute = @minute_shown(when)
   if minute > @mill.now { fail Refusal.not_yet }
   Minute.of(minute) else fail Refusal.before_issue
 }

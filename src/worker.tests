@@ -2,7 +2,7 @@ import json
 import zone
 import ./day { UtcOffset }
 import ./mill { Batch }
-import ./samples { day_with }
+import ./samples { day_with, example_day }
 import ./units { Grams }
 
 // Returns a worker that has issued its first task.
@@ -244,4 +244,62 @@ test "open_until doesn't cut the day's work short" {
   var worker = Worker.new(Day { ..day_with([("a", 500_000)]), open_until: 10 }, 0)
   _ = worker.step(0)
   expect worker.step(40, "pulped 1").contains("PULP 100 kg") and not worker.is_finished()
+}
+
+// The example day at 14:10, with 400 kg of Ridge at the pulper, and Hollow held for drying space.
+fn afternoon() -> Worker {
+  day = example_day()
+  var worker = Worker.new(day, day.opens)
+  _ = worker.step(day.opens) + worker.step(day.opens + 10)
+  worker
+}
+
+// Types a line at the present time, and returns what's said without the time in front.
+fn Worker.answer(edit self, line: Str) -> List<Text> {
+  @step(@mill.now, line).lines().map(said => "{said.cut_text("] ").1 else said}")
+}
+
+test "a lot's time alone is when the clocks last showed it, and a date may be in the future" {
+  (typed, picked) = each(
+    ("14:10", "Jan 06 14:10"),
+    ("06:11", "Jan 06 06:11"),
+    ("2027-01-06 14:11", "Jan 06 14:11"),
+    ("9575-01-01 00:00", "Jan 01 00:00"),
+  )
+  var worker = afternoon()
+  expect worker.answer("lot New, a, 1, {typed}")[0]
+    .starts_with("Added 1 kg of New (a), picked {picked}.")
+}
+
+test "a lot that's picked before midnight can be added after it" {
+  var worker = Worker.new(Day { ..day_with([]), open_until: 2000 }, 1450)
+  expect worker.answer("lot New, a, 1, 23:50")[0]
+    == "Added 1 kg of New (a), picked Jan 01 23:50. Its pulping turn: Jan 02 00:10."
+}
+
+test "a lot that can't be added changes nothing" {
+  (line, answer) = each(
+    ("lot gATE, a, 1, 14:00", "Refused: that name is taken."),
+    ("lot Gate, a, 1, 1969-01-01 00:00", "Refused: that name is taken."),
+    ("lot New, a, 1, 06:10", "Refused: that lot is past the limit for pulping."),
+    ("lot New, a, 1, 14:11", "Refused: that lot is past the limit for pulping."),
+    ("lot New, a, 1, 1969-01-01 00:00", "Refused: that lot is past the limit for pulping."),
+    ("lot New, a, 1, 9999-12-31 23:59", not_understood),
+  )
+  var worker = afternoon()
+  expect worker.answer(line) == [answer] and worker == afternoon()
+}
+
+test "an added lot's name is taken too, whatever its letters" {
+  var worker = afternoon()
+  _ = worker.answer("lot Peña Alta, a, 1, 14:00")
+  expect worker.answer("lot PEÑA ALTA, a, 1, 14:00") == ["Refused: that name is taken."]
+}
+
+test "a typed variety only takes the day's spelling if there's just one" {
+  var worker = started([("Java", 1), ("Java", 1), ("sl", 1), ("SL", 1)])
+  _ = worker.answer("lot First, Típica, 1, 00:00")
+  (typed, kept) =
+    each(("JAVA", "Java"), ("Sl", "Sl"), ("SL", "SL"), ("TÍPICA", "Típica"), ("tipica", "tipica"))
+  expect worker.answer("lot New, {typed}, 1, 00:00")[0].starts_with("Added 1 kg of New ({kept}),")
 }

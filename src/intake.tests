@@ -1,0 +1,119 @@
+// Rehearsals in which the crew changes the day's lots, through the real main.
+import server/scenarios { run_command }
+import ./main
+import ./samples { example_file, file_open_until }
+
+with scenarios
+
+fn expect_rehearsal(day: [u8], typed: Str, shown: Str, exit_code: u8) {
+  scenarios.run(main.main, autostart: false, files: [("day.json", day)], () => {
+    result = run_command("rehearse day.json", input: typed)
+    expect result.stdout == shown and result.exit_code == exit_code
+  })
+}
+
+test "a day that opens with no lots takes one in, and sees it to the beds" {
+  typed = """
+    at 14:20
+    lot Top Field, Pink Bourbon, 85.5, 11:30
+    at 14:29
+    pulped 1
+    at 06:36
+    washed 1
+    at 06:50
+    spread 1
+
+    """
+  shown = """
+    [Jan 06 14:20] Added 85.5 kg of Top Field (Pink Bourbon), picked Jan 06 11:30. Its pulping turn: Jan 06 14:20.
+    [Jan 06 14:20] PULP 85.5 kg of Top Field (Pink Bourbon) into T3, using 86 L. Then type: pulped 1
+    [Jan 06 14:29] Batch 1 was pulped at Jan 06 14:29. Its washing turn: Jan 07 06:29.
+    [Jan 07 06:29] WASH 85.5 kg of Top Field (Pink Bourbon) in T3, using 171 L. Then type: washed 1
+    [Jan 07 06:36] Batch 1 was washed at Jan 07 06:36.
+    [Jan 07 06:36] SPREAD 85.5 kg of Top Field (Pink Bourbon) on Patio (85.5 kg). Then type: spread 1
+    [Jan 07 06:50] Batch 1 was spread at Jan 07 06:50.
+    Final record, at Jan 07 06:50
+    Top Field: 85.5 kg of Pink Bourbon, picked Jan 06 11:30
+      added Jan 06 14:20
+      85.5 kg in batch 1, tank T3
+        pulped Jan 06 14:29, washed Jan 07 06:36, fermented 16h07m
+        batch spread Jan 07 06:50 on Patio (85.5 kg)
+    Overlong fermentation: none
+
+    """
+  expect_rehearsal(file_open_until("18:00"), typed, shown, exit_code: 0)
+}
+
+test "an added lot takes the day's spelling of its variety, and shares a tank" {
+  typed = """
+    at 14:10
+    lot Fence, caturra, 40, 13:30
+    at 14:40
+    pulped 1
+
+    """
+  shown = """
+    [Jan 06 14:00] Holding 300 kg of Hollow: not enough drying space.
+    [Jan 06 14:00] PULP 400 kg of Ridge (Caturra) into T1, using 400 L. Then type: pulped 1
+    [Jan 06 14:10] Added 40 kg of Fence (Caturra), picked Jan 06 13:30. Its pulping turn: Jan 06 14:40.
+    [Jan 06 14:40] Batch 1 was pulped at Jan 06 14:40. Its washing turn: Jan 07 06:40.
+    [Jan 06 14:40] PULP 262.5 kg of Ridge + 90 kg of Gate + 40 kg of Fence (Caturra) into T2, using 393 L. Then type: pulped 2
+    Record so far, at Jan 06 14:40
+    Ridge: 662.5 kg of Caturra, picked Jan 06 11:00
+      400 kg in batch 1, tank T1
+        pulped Jan 06 14:40, still in the tank, fermented 0m
+      262.5 kg in batch 2, tank T2, shared with Gate, Fence
+        being pulped since Jan 06 14:40
+    Creek: 180.25 kg of Geisha, picked Jan 06 12:00
+      180.25 kg not pulped yet
+    Gate: 90 kg of Caturra, picked Jan 06 12:30
+      90 kg in batch 2, tank T2, shared with Ridge, Fence
+        being pulped since Jan 06 14:40
+    Hollow: 300 kg of Bourbon, picked Jan 06 13:00
+      300 kg not pulped: not enough drying space
+    Fence: 40 kg of Caturra, picked Jan 06 13:30
+      added Jan 06 14:10
+      40 kg in batch 2, tank T2, shared with Ridge, Gate
+        being pulped since Jan 06 14:40
+    Overlong fermentation: none
+
+    """
+  expect_rehearsal(example_file, typed, shown, exit_code: 3)
+}
+
+test "an added lot is planned in order of picking, and may be held or displace another" {
+  typed = """
+    at 14:10
+    lot Dawn, Typica, 200, 08:00
+    lot Dusk, Geisha, 120, 2027-01-06 17:00
+
+    """
+  shown = """
+    [Jan 06 14:00] Holding 300 kg of Hollow: not enough drying space.
+    [Jan 06 14:00] PULP 400 kg of Ridge (Caturra) into T1, using 400 L. Then type: pulped 1
+    [Jan 06 14:10] Added 200 kg of Dawn (Typica), picked Jan 06 08:00. Its pulping turn: Jan 06 15:16.
+    [Jan 06 14:10] Holding 180.25 kg of Creek: not enough drying space.
+    [Jan 06 14:10] Added 120 kg of Dusk (Geisha), picked Jan 06 17:00.
+    [Jan 06 14:10] Holding 120 kg of Dusk: not enough drying space.
+    Record so far, at Jan 06 14:10
+    Ridge: 662.5 kg of Caturra, picked Jan 06 11:00
+      400 kg in batch 1, tank T1
+        being pulped since Jan 06 14:00
+      262.5 kg not pulped yet
+    Creek: 180.25 kg of Geisha, picked Jan 06 12:00
+      180.25 kg not pulped: not enough drying space
+    Gate: 90 kg of Caturra, picked Jan 06 12:30
+      90 kg not pulped yet
+    Hollow: 300 kg of Bourbon, picked Jan 06 13:00
+      300 kg not pulped: not enough drying space
+    Dawn: 200 kg of Typica, picked Jan 06 08:00
+      added Jan 06 14:10
+      200 kg not pulped yet
+    Dusk: 120 kg of Geisha, picked Jan 06 17:00
+      added Jan 06 14:10
+      120 kg not pulped: not enough drying space
+    Overlong fermentation: none
+
+    """
+  expect_rehearsal(example_file, typed, shown, exit_code: 3)
+}
