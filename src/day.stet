@@ -15,7 +15,14 @@ pub data Lot {
   variety: Name,
   grams: Grams,
   picked: Minute,
-  added: Minute? = none,  // when the crew typed it, if it isn't from the day's file
+  added: Minute? = none,           // when the crew typed it, if it isn't from the day's file
+  weighings: List<Weighing> = [],  // These are oldest first, and `grams` is the latest weight.
+}
+
+pub data Weighing { at: Minute, was: Grams }
+
+fn Lot.as_filed(self) -> Lot {
+  Lot { ..self, grams: @weighings.first()?.was else @grams, weighings: [] }
 }
 
 // A fermentation tank or a drying bed.
@@ -48,7 +55,9 @@ pub data Day {
 pub type UtcOffset = Int where -1440 < it < 1440
 
 // The day as its file gave it, before the crew changed its lots.
-pub fn Day.as_filed(self) -> Day { Day { ..self, lots: @lots.filter(lot => lot.added is none) } }
+pub fn Day.as_filed(self) -> Day {
+  Day { ..self, lots: @lots.filter(lot => lot.added is none).map(lot => lot.as_filed()) }
+}
 
 pub fn Day.find_lot(self, name: Str) -> Size? {
   key = unicode.name_key(name)

@@ -117,3 +117,46 @@ test "an added lot is planned in order of picking, and may be held or displace a
     """
   expect_rehearsal(example_file, typed, shown, exit_code: 3)
 }
+
+test "a weighing changes a lot's rest, and is answered with its turn or its present hold" {
+  typed = """
+    at 14:10
+    weigh Ridge 1100
+    at 14:15
+    weigh ridge 655.5
+    weigh Hollow 100
+    at 14:40
+    pulped 1
+
+    """
+  shown = """
+    [Jan 06 14:00] Holding 300 kg of Hollow: not enough drying space.
+    [Jan 06 14:00] PULP 400 kg of Ridge (Caturra) into T1, using 400 L. Then type: pulped 1
+    [Jan 06 14:10] Ridge weighs 1100 kg (was 662.5 kg).
+    [Jan 06 14:10] Holding 700 kg of Ridge: not enough drying space.
+    [Jan 06 14:15] Ridge weighs 655.5 kg (was 1100 kg). Its pulping turn: Jan 06 14:40.
+    [Jan 06 14:15] Hollow weighs 100 kg (was 300 kg).
+    [Jan 06 14:15] Holding 100 kg of Hollow: no tank or machine free in time.
+    [Jan 06 14:40] Batch 1 was pulped at Jan 06 14:40. Its washing turn: Jan 07 06:40.
+    [Jan 06 14:40] PULP 255.5 kg of Ridge + 90 kg of Gate (Caturra) into T2, using 346 L. Then type: pulped 2
+    Record so far, at Jan 06 14:40
+    Ridge: 655.5 kg of Caturra, picked Jan 06 11:00
+      weighed Jan 06 14:10, was 662.5 kg
+      weighed Jan 06 14:15, was 1100 kg
+      400 kg in batch 1, tank T1
+        pulped Jan 06 14:40, still in the tank, fermented 0m
+      255.5 kg in batch 2, tank T2, shared with Gate
+        being pulped since Jan 06 14:40
+    Creek: 180.25 kg of Geisha, picked Jan 06 12:00
+      180.25 kg not pulped yet
+    Gate: 90 kg of Caturra, picked Jan 06 12:30
+      90 kg in batch 2, tank T2, shared with Ridge
+        being pulped since Jan 06 14:40
+    Hollow: 100 kg of Bourbon, picked Jan 06 13:00
+      weighed Jan 06 14:15, was 300 kg
+      100 kg not pulped: no tank or machine free in time
+    Overlong fermentation: none
+
+    """
+  expect_rehearsal(example_file, typed, shown, exit_code: 3)
+}

@@ -130,6 +130,7 @@ test "every kind of report outlasts a power cut that comes just after it's ackno
     ("water 1999", "The reservoir has 1999 L", "with 1999 L of water"),
     ("spring 121", "The spring gives 121 L", "a spring of 121 L"),
     ("lot New, a, 5, 05:00", "Added 5 kg", "a, picked Mar 02 05:00\n  added Mar 02 06:00\n"),
+    ("weigh Ridge 700", "Ridge weighs 700 kg", "Ridge: 700 kg of Caturra"),
   )
   with_tool(() => {
     expect run_command("run day.json today", input: "pulped 1\npulped 2\n").exit_code == 3
@@ -309,6 +310,7 @@ test "a day whose lots have changed carries on from its original file, and from 
       `"13:00" }`,
       `"13:00" }, { "name": "New", "variety": "a", "grams": 5000, "picked": "13:00" }`,
     ),
+    ("weigh Gate 80\nweigh Gate 70", "90000", "70000"),
     ("plan", `"lots"`, `"open_until": "18:00", "lots"`),
   )
   with_tool(() => {

@@ -1,7 +1,7 @@
 // Where every gram of the day's coffee is. This is all of the worker's state, and it only changes
 // by the methods here.
 import json { Json }
-import ./day { Day, Lot, Name }
+import ./day { Day, Lot, Name, Weighing }
 import ./ledger { Change, Ledger }
 import ./units { Grams, Litres, Minute }
 import ./water { Reservoir }
@@ -58,6 +58,8 @@ pub table Refusal | reason: Str {
   overfull        | "that's more than the reservoir holds"
   name_taken      | "that name is taken"
   past_limit      | "that lot is past the limit for pulping"
+  no_such_lot     | "there's no such lot"
+  below_issued    | "more than that has gone to the pulper"
 }
 
 // A typed date is beyond the range of a Minute.
@@ -71,7 +73,7 @@ pub type Mill {
   pub readonly batches: List<Batch> = [],
   ledger: Ledger? = none,  // It's only none in a day that was saved before ledgers were kept.
 }
-  // A lot's portions, with what hasn't been pulped, add up to the whole.
+  // A lot's portions, with what hasn't been pulped, add up to its latest weight.
   claim @unpulped.size == @day.lots.size
   // allow(slow-guard): it's only tested as the worker's own file is read, once in a run.
   claim every lot, grams in @unpulped {
@@ -184,6 +186,22 @@ pub fn Mill.add_lot(edit self, name: Name, variety: Name, grams: Grams, picked: 
   lot = Lot { name, variety: @day.spelling_of(variety), grams, picked: minute, added: @now }
   @day.lots.push(lot)
   @unpulped.push(grams)
+}
+
+// Sets a lot's whole weight, including what's already in batches.
+pub fn Mill.weigh(edit self, lot: Size, grams: Grams) {
+  require lot < @day.lots.size
+  claim fails == (grams < old @batches.sum(batch => batch.load.grams_of(lot)))
+  claim if fails { identical(self, old self) } else { @day.lots[lot].grams == grams }
+  claim @batches == old @batches
+
+  was = @day.lots[lot].grams
+  issued = was - @unpulped[lot]
+  if grams < issued { fail Refusal.below_issued }
+
+  @day.lots[lot].grams = grams
+  @day.lots[lot].weighings.push(Weighing { at: @now, was })
+  @unpulped[lot] = grams - issued
 }
 
 pub fn Mill.set_water(edit self, litres: Litres) {

@@ -45,6 +45,9 @@ fn trace_lot(state: Worker, lot: Size) -> List<Text> {
     "{whole.name}: {weight(whole.grams)} of {whole.variety}, picked {picked}",
   ]
   if whole.added is some(at) { lines.push("  added {mill.day.clock(at)}") }
+  for weighing in whole.weighings {
+    lines.push("  weighed {mill.day.clock(weighing.at)}, was {weight(weighing.was)}")
+  }
 
   for index, batch in mill.batches {
     grams = batch.load.grams_of(lot)

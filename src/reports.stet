@@ -10,6 +10,7 @@ pub type Report =
   | water(Litres)
   | spring(Litres)
   | lot(Arrival)
+  | weigh(name: Text, grams: Grams)
   | plan
 
 pub data Arrival { name: Name, variety: Name, grams: Grams, picked: When }
@@ -19,7 +20,7 @@ pub type When = just_now | at(time.TimeOfDay) | on(time.Date, time.TimeOfDay)
 
 pub const help = "Type pulped N, washed N or spread N (with HH:MM or YYYY-MM-DD HH:MM if it was "
   + "earlier), water LITRES, spring LITRES-AN-HOUR or plan. For a lot, type "
-  + "lot NAME, VARIETY, KG, HH:MM (when it was picked, or YYYY-MM-DD HH:MM)."
+  + "lot NAME, VARIETY, KG, HH:MM (when it was picked, or YYYY-MM-DD HH:MM) or weigh NAME KG."
 
 pub fn parse(line: Str) -> Report? {
   lowered = line.lower_ascii()
@@ -29,6 +30,10 @@ pub fn parse(line: Str) -> Report? {
     ["water", litres] => :water(try parse_litres(litres))
     ["spring", litres] => :spring(try parse_litres(litres))
     ["lot", ..] => :lot(try parse_arrival(after_first_word(line)))
+    ["weigh", _, _, ..] => {
+      (rest, kilos) = (after_first_word(line), words[words.size - 1])
+      :weigh(rest[..rest.size - kilos.size].trim(), try parse_weight(kilos))
+    }
     [word, number, ..] => {
       :done(try parse_work(word), try parse_batch(number), try parse_when(words[2..]))
     }
@@ -77,6 +82,8 @@ expect parse("pulped 1 14:40")
 
 expect parse("water 0") == :water(0) and parse("spring 45") == :spring(45)
 
+expect parse(" Weigh Lot 7\t640.5 ") == :weigh("Lot 7", 640_500)
+
 test "a lot's name and variety keep their case and inner spaces" {
   :lot(arrival) = parse(" LOT\tTop  Field ,Pink Bourbon,  85.5 , 11:30 ") else panic("it's a lot")
   expect arrival.name == "Top  Field" and arrival.variety == "Pink Bourbon"
@@ -108,6 +115,10 @@ test "anything else is no report" {
       "lot A\tB, a, 1, 11:30",
       "lot A, a, 0, 11:30",
       "lot A, a, 1, 2027-01-06",
+      "weigh 640",
+      "weigh Ridge",
+      "weigh Ridge 0",
+      "weigh Ridge 640 kg",
     )
   ) is none
 }

@@ -7,7 +7,7 @@ import ./day { Day }
 import ./mill { Mill, Refusal, TimeOutOfRange, Work }
 import ./planner { Hold, Plan }
 import ./reports { Arrival, Report, When }
-import ./units { Minute, minutes_per_day, weight }
+import ./units { Grams, Minute, minutes_per_day, weight }
 import ./washing { Turn }
 import ./wording
 
@@ -19,8 +19,8 @@ pub type Worker {
 
 pub Worker is Json { is_saved = true }
 
-// `why` is what first kept the lot out of the plan, since in the end every held lot just runs out
-// of time. It's final once the limit for pulping has passed.
+// `why` is what first kept the lot out of the plan after the crew's last news of it, since in the
+// end every held lot just runs out of time. It's final once the limit for pulping has passed.
 pub data Held { why: Hold, is_final: Bool }
 
 const not_understood = "Not understood. " + reports.help
@@ -115,7 +115,7 @@ fn Worker.announce_turns(self, before: [Turn], report: Report, edit said: Text) 
       :done(_, batch, _) => {
         batch != turn.batch and turn.minutes_over()?.sign() != was.minutes_over()?.sign()
       }
-      :lot(_) | :plan => false
+      :lot(_) | :weigh(_, _) | :plan => false
     }
 
     if is_news {
@@ -129,6 +129,7 @@ fn Worker.announce_holds(edit self, plan: Plan, edit said: Text) {
   claim if said.is_empty() { (old said).is_empty() and identical(self, old self) }
 
   for lot, hold in plan.holds {
+    if @mill.unpulped[lot] == 0 { continue }
     is_final = @mill.now >= @mill.day.pulp_by(lot)
     held = hold.map(why => Held { why: @held[lot]?.why else why, is_final })
     if held == @held[lot] { continue }
@@ -155,6 +156,7 @@ fn Worker.apply(edit self, report: Report, edit said: Text) {
       @say(edit said, "The spring gives {litres} L an hour.")
     }
     :lot(arrival) => @add_lot(arrival, edit said)
+    :weigh(name, grams) => @weigh(@lot_named(name), grams, edit said)
     :plan => said += wording.overview(@mill, planner.plan(@mill))
   }
 }
@@ -167,6 +169,19 @@ fn Worker.add_lot(edit self, arrival: Arrival, edit said: Text) {
   lot = @mill.day.lots[index]
   coffee = "{weight(lot.grams)} of {lot.name} ({lot.variety})"
   @say_standing(index, "Added {coffee}, picked {@mill.day.clock(lot.picked)}.", edit said)
+}
+
+fn Worker.lot_named(self, name: Str) -> Size {
+  @mill.day.find_lot(name) else fail Refusal.no_such_lot
+}
+
+fn Worker.weigh(edit self, lot: Size, grams: Grams, edit said: Text) {
+  was = @mill.day.lots[lot].grams
+  @mill.weigh(lot, grams)
+
+  answer = "{@mill.day.lots[lot].name} weighs {weight(grams)} (was {weight(was)})."
+  is_left = @held[lot] is not none and @mill.now >= @mill.day.pulp_by(lot)
+  if is_left { @say(edit said, answer) } else { @say_standing(lot, answer, edit said) }
 }
 
 // Answers news of a lot, and says where that lot now stands, whatever the crew was told before.

@@ -303,3 +303,52 @@ test "a typed variety only takes the day's spelling if there's just one" {
     each(("JAVA", "Java"), ("Sl", "Sl"), ("SL", "SL"), ("TÍPICA", "Típica"), ("tipica", "tipica"))
   expect worker.answer("lot New, {typed}, 1, 00:00")[0].starts_with("Added 1 kg of New ({kept}),")
 }
+
+test "a weighing that's refused changes nothing" {
+  var worker = afternoon()
+  expect worker.answer("weigh Ridge 399.999") == ["Refused: more than that has gone to the pulper."]
+  expect worker.answer("weigh Ridg 500") == ["Refused: there's no such lot."]
+  expect worker == afternoon()
+}
+
+test "a held lot that's weighed down to nothing isn't back in the plan, and can grow again" {
+  var worker = started([("a", 500_000)])
+  expect worker.answer("weigh l1 2000")[1] == "Holding 1600 kg of L1: not enough drying space."
+  expect worker.answer("weigh l1 400") == ["L1 weighs 400 kg (was 2000 kg)."]
+  expect worker.answer("weigh l1 400.001")
+    == ["L1 weighs 400.001 kg (was 400 kg). Its pulping turn: Jan 01 00:40."]
+}
+
+test "a lot's own hold is told before the news of others, and again at each weighing" {
+  var worker = afternoon()
+  expect worker.answer("lot Dawn, Typica, 200, 08:00")[1].starts_with("Holding 180.25 kg of Creek")
+  held = "Holding 2000 kg of Dawn: not enough drying space."
+  expect worker.answer("weigh Dawn 2000")[1..] == [held, "Creek is back in the plan."]
+  expect worker.answer("weigh Dawn 2000") == ["Dawn weighs 2000 kg (was 2000 kg).", held]
+}
+
+test "a lot that grows after its limit is left as past it, whatever once held it" {
+  var worker = started([("a", 400_000)])
+  if each(false, true) {
+    _ = worker.answer("weigh L1 2000") + worker.answer("weigh L1 400")
+  }
+
+  _ = worker.step(40, "pulped 1")
+  expect worker.step(480) == ""
+  expect worker.answer("weigh L1 410")
+    == ["L1 weighs 410 kg (was 400 kg).", "Leaving 10 kg of L1: past the limit for pulping."]
+}
+
+test "a lot that was left keeps its reason, however it's weighed" {
+  var worker = started([("a", 400_000)])
+  _ = worker.step(40, "pulped 1") + worker.step(40, "weigh L1 2000") + worker.step(480)
+  for kilos in [401, 400, 402] { expect worker.answer("weigh L1 {kilos}").size == 1 }
+  expect worker.held == [Held { why: :drying_space, is_final: true }]
+}
+
+test "a held lot keeps its reason if it's weighed just as its limit comes" {
+  var worker = Worker.new(day_with([("a", 2_000_000)]), 0)
+  _ = worker.step(0)
+  expect worker.step(480, "weigh L1 1").lines()[1..]
+    == ["[Jan 01 08:00] Leaving 1 kg of L1: not enough drying space."]
+}
