@@ -28,6 +28,7 @@ says anything, so after Ctrl-C or a power cut, the same command carries on.
 | `spring 60` | say how many litres an hour the spring gives now |
 | `lot Top Field, Caturra, 85.5, 11:30` | add a lot, by its name, variety, kilograms and time of picking. A time alone is when the clocks last showed it. With a date, as in `2027-01-06 17:00`, it may be in the future |
 | `weigh Ridge 640` | set a lot's whole weight in kilograms, to at most three decimals, including what's already in batches |
+| `withdraw Gate`, `restore Gate` | take the rest of a lot out of the plan, since it was sold or never came, or bring it back |
 | `plan` | see the current plan |
 | `at 14:40` | move the clock on, in a rehearsal |
 

@@ -17,12 +17,13 @@ pub data Lot {
   picked: Minute,
   added: Minute? = none,           // when the crew typed it, if it isn't from the day's file
   weighings: List<Weighing> = [],  // These are oldest first, and `grams` is the latest weight.
+  is_withdrawn: Bool = false,      // whether the part that isn't in batches is out of the plan
 }
 
 pub data Weighing { at: Minute, was: Grams }
 
 fn Lot.as_filed(self) -> Lot {
-  Lot { ..self, grams: @weighings.first()?.was else @grams, weighings: [] }
+  Lot { ..self, grams: @weighings.first()?.was else @grams, weighings: [], is_withdrawn: false }
 }
 
 // A fermentation tank or a drying bed.

@@ -160,3 +160,137 @@ test "a weighing changes a lot's rest, and is answered with its turn or its pres
     """
   expect_rehearsal(example_file, typed, shown, exit_code: 3)
 }
+
+test "a withdrawn lot leaves the plan, and only restoring brings it back" {
+  typed = """
+    at 14:10
+    withdraw Ridge
+    withdraw Gate
+    weigh Gate 80
+    plan
+    restore Ridge
+    at 14:40
+    pulped 1
+
+    """
+  shown = """
+    [Jan 06 14:00] Holding 300 kg of Hollow: not enough drying space.
+    [Jan 06 14:00] PULP 400 kg of Ridge (Caturra) into T1, using 400 L. Then type: pulped 1
+    [Jan 06 14:10] Withdrew 262.5 kg of Ridge.
+    [Jan 06 14:10] Withdrew 90 kg of Gate.
+    [Jan 06 14:10] Hollow is back in the plan.
+    [Jan 06 14:10] Gate weighs 80 kg (was 90 kg).
+    Plan at Jan 06 14:10, with 1520 L of water and a spring of 120 L an hour:
+    Batch  Tank  Pulp          Wash          Coffee
+    1      T1    under way     Jan 07 06:40  400 kg of Ridge (Caturra)
+    -      T3    Jan 06 14:40  Jan 07 07:10  180.25 kg of Creek (Geisha)
+    -      T2    Jan 06 14:59  Jan 07 07:29  300 kg of Hollow (Bourbon)
+    [Jan 06 14:10] Restored 262.5 kg of Ridge. Its pulping turn: Jan 06 14:40.
+    [Jan 06 14:10] Holding 300 kg of Hollow: not enough drying space.
+    [Jan 06 14:40] Batch 1 was pulped at Jan 06 14:40. Its washing turn: Jan 07 06:40.
+    [Jan 06 14:40] PULP 262.5 kg of Ridge (Caturra) into T2, using 263 L. Then type: pulped 2
+    Record so far, at Jan 06 14:40
+    Ridge: 662.5 kg of Caturra, picked Jan 06 11:00
+      400 kg in batch 1, tank T1
+        pulped Jan 06 14:40, still in the tank, fermented 0m
+      262.5 kg in batch 2, tank T2
+        being pulped since Jan 06 14:40
+    Creek: 180.25 kg of Geisha, picked Jan 06 12:00
+      180.25 kg not pulped yet
+    Gate: 80 kg of Caturra, picked Jan 06 12:30
+      weighed Jan 06 14:10, was 90 kg
+      80 kg not pulped: withdrawn
+    Hollow: 300 kg of Bourbon, picked Jan 06 13:00
+      300 kg not pulped: not enough drying space
+    Overlong fermentation: none
+
+    """
+  expect_rehearsal(example_file, typed, shown, exit_code: 3)
+}
+
+test "each refusal gives its reason" {
+  typed = """
+    at 14:10
+    lot RIDGE, Caturra, 50, 12:00
+    lot Late, Caturra, 50, 06:10
+    lot Late, Caturra, 50, 14:11
+    weigh Late 50
+    weigh Ridge 399.999
+    weigh Ridge 400
+    withdraw Ridge
+
+    """
+  shown = """
+    [Jan 06 14:00] Holding 300 kg of Hollow: not enough drying space.
+    [Jan 06 14:00] PULP 400 kg of Ridge (Caturra) into T1, using 400 L. Then type: pulped 1
+    [Jan 06 14:10] Refused: that name is taken.
+    [Jan 06 14:10] Refused: that lot is past the limit for pulping.
+    [Jan 06 14:10] Refused: that lot is past the limit for pulping.
+    [Jan 06 14:10] Refused: there's no such lot.
+    [Jan 06 14:10] Refused: more than that has gone to the pulper.
+    [Jan 06 14:10] Ridge weighs 400 kg (was 662.5 kg).
+    [Jan 06 14:10] Refused: nothing of that lot can still be pulped.
+    Record so far, at Jan 06 14:10
+    Ridge: 400 kg of Caturra, picked Jan 06 11:00
+      weighed Jan 06 14:10, was 662.5 kg
+      400 kg in batch 1, tank T1
+        being pulped since Jan 06 14:00
+    Creek: 180.25 kg of Geisha, picked Jan 06 12:00
+      180.25 kg not pulped yet
+    Gate: 90 kg of Caturra, picked Jan 06 12:30
+      90 kg not pulped yet
+    Hollow: 300 kg of Bourbon, picked Jan 06 13:00
+      300 kg not pulped: not enough drying space
+    Overlong fermentation: none
+
+    """
+  expect_rehearsal(example_file, typed, shown, exit_code: 3)
+}
+
+const dry_day = file_open_until("23:00").replace("1500", "300").replace(": 120", ": 0")
+
+test "a lot that was left can be weighed but not restored, and keeps its reason" {
+  typed = """
+    lot Lot 7, Caturra, 101, 13:00
+    at 21:30
+    weigh lot 7 100
+    restore Lot 7
+    at 23:30
+
+    """
+  shown = """
+    [Jan 06 14:00] Added 101 kg of Lot 7 (Caturra), picked Jan 06 13:00.
+    [Jan 06 14:00] Holding 101 kg of Lot 7: not enough water.
+    [Jan 06 21:00] Leaving 101 kg of Lot 7: not enough water.
+    [Jan 06 21:30] Lot 7 weighs 100 kg (was 101 kg).
+    [Jan 06 21:30] Refused: nothing of that lot can still be pulped.
+    Final record, at Jan 06 23:00
+    Lot 7: 100 kg of Caturra, picked Jan 06 13:00
+      added Jan 06 14:00
+      weighed Jan 06 21:30, was 101 kg
+      100 kg not pulped: not enough water
+    Overlong fermentation: none
+
+    """
+  expect_rehearsal(dry_day, typed, shown, exit_code: 0)
+}
+
+const hollow = `{ "name": "Hollow", "variety": "Bourbon", "grams": 300000, "picked": "17:00" }`
+
+test "a withdrawn lot doesn't keep the day open" {
+  typed = """
+    at 16:00
+    withdraw Hollow
+    at 19:00
+
+    """
+  shown = """
+    [Jan 06 16:00] Withdrew 300 kg of Hollow.
+    Final record, at Jan 06 18:00
+    Hollow: 300 kg of Bourbon, picked Jan 06 17:00
+      300 kg not pulped: withdrawn
+    Overlong fermentation: none
+
+    """
+  expect_rehearsal(file_open_until("2027-01-06T18:00:00-05:00", hollow), typed, shown, exit_code: 0)
+}

@@ -144,6 +144,18 @@ test "every kind of report outlasts a power cut that comes just after it's ackno
   })
 }
 
+test "a withdrawal or a restoring outlasts a power cut that comes just after it's acknowledged" {
+  (lines, answer, trace) = each(
+    ("withdraw Gate\n", "Withdrew", "  90 kg not pulped: withdrawn"),
+    ("withdraw Gate\nrestore Gate\n", "Restored", "  90 kg not pulped yet"),
+  )
+  with_tool(() => {
+    process = start_day()
+    process.type_text(lines)
+    expect shown_after_power_cut(process, answer).contains(trace)
+  })
+}
+
 test "a task that the clock brings outlasts a power cut" {
   with_tool(() => {
     process = start_day()
@@ -311,6 +323,7 @@ test "a day whose lots have changed carries on from its original file, and from 
       `"13:00" }, { "name": "New", "variety": "a", "grams": 5000, "picked": "13:00" }`,
     ),
     ("weigh Gate 80\nweigh Gate 70", "90000", "70000"),
+    ("withdraw Gate", "Gate", "gate"),
     ("plan", `"lots"`, `"open_until": "18:00", "lots"`),
   )
   with_tool(() => {

@@ -60,6 +60,7 @@ pub table Refusal | reason: Str {
   past_limit      | "that lot is past the limit for pulping"
   no_such_lot     | "there's no such lot"
   below_issued    | "more than that has gone to the pulper"
+  nothing_to_pulp | "nothing of that lot can still be pulped"
 }
 
 // A typed date is beyond the range of a Minute.
@@ -129,6 +130,16 @@ pub type Mill {
   claim every method {
     @batches.size >= old @batches.size and every index, was in old @batches {
       @batches[index].load == was.load and follows_from(@batches[index].stage, was.stage)
+    }
+  }
+
+  // No more of a lot is pulped while it's withdrawn.
+  claim every method {
+    every lot, was in old @day.lots {
+      if was.is_withdrawn {
+        @batches.sum(batch => batch.load.grams_of(lot))
+          == old @batches.sum(batch => batch.load.grams_of(lot))
+      }
     }
   }
 
@@ -202,6 +213,20 @@ pub fn Mill.weigh(edit self, lot: Size, grams: Grams) {
   @day.lots[lot].grams = grams
   @day.lots[lot].weighings.push(Weighing { at: @now, was })
   @unpulped[lot] = grams - issued
+}
+
+// Withdraws the rest of a lot, or restores it.
+pub fn Mill.set_withdrawn(edit self, lot: Size, is_withdrawn: Bool) {
+  require lot < @day.lots.size
+  claim if fails { identical(self, old self) } else { @day.lots[lot].is_withdrawn == is_withdrawn }
+
+  if @unpulped[lot] == 0 or @now >= @day.pulp_by(lot) { fail Refusal.nothing_to_pulp }
+  @day.lots[lot].is_withdrawn = is_withdrawn
+}
+
+// The grams of a lot that are waiting for the pulper, whether they're planned, held or left.
+pub fn Mill.waiting_grams(self, lot: Size) -> Int {
+  if @day.lots[lot].is_withdrawn { 0 } else { @unpulped[lot] }
 }
 
 pub fn Mill.set_water(edit self, litres: Litres) {
@@ -289,7 +314,7 @@ pub fn Mill.can_take(self, load: Load) -> Bool {
     and is_one_variety(@day, load)
     and 0 < load.grams() <= @day.tanks[load.tank].grams
     and load.grams() <= @free_drying_grams()
-    and every lot, grams in @unpulped { load.grams_of(lot) <= grams }
+    and every lot in 0..@unpulped.size { load.grams_of(lot) <= @waiting_grams(lot) }
 }
 
 fn is_one_variety(day: Day, load: Load) -> Bool {

@@ -63,6 +63,15 @@ test "a load can't have more of a lot than is left, or need more drying space" {
   expect not cramped.can_take(load_of(2, [(hollow, 200_001)]))
 }
 
+test "a load can't have any of a withdrawn lot" {
+  var mill = opened()
+  load = load_of(0, [(ridge, 1), (gate, 1)])
+  mill.set_withdrawn(gate, true)
+  expect not mill.can_take(load)
+  mill.set_withdrawn(gate, false)
+  expect mill.can_take(load)
+}
+
 test "a confirmation has to match an open task" {
   var mill = opened()
   expect mill.confirm(0, :pulp, mill.now) fails :no_such_batch

@@ -40,8 +40,8 @@ spec fn planned_grams(runs: [Run], lot: Int) -> Int { runs.sum(run => grams_in(r
 
 // Whether what's left of a lot is all in the draft's runs, or all out of them.
 spec fn is_all_or_nothing(draft: Draft, mill: Mill, lot: Int) -> Bool {
-  draft.unplanned[lot] + planned_grams(draft.runs, lot) == mill.unpulped[lot]
-    and (draft.unplanned[lot] == 0 or draft.unplanned[lot] == mill.unpulped[lot])
+  draft.unplanned[lot] + planned_grams(draft.runs, lot) == mill.waiting_grams(lot)
+    and (draft.unplanned[lot] == 0 or draft.unplanned[lot] == mill.waiting_grams(lot))
 }
 
 spec fn is_unmixed(day: Day, load: Load) -> Bool {
@@ -56,9 +56,14 @@ pub fn plan(mill: Mill) -> Plan {
   claim every run in result.runs { is_unmixed(mill.day, run.load) }
 
   // The portions that a lot is divided into add up to all that's left of it, unless it's held.
+  // A withdrawn lot is neither planned nor held.
   claim result.holds.size == mill.unpulped.size
   claim every lot, grams in mill.unpulped {
-    planned_grams(result.runs, lot) == if result.holds[lot] is none { grams } else { 0 }
+    if mill.day.lots[lot].is_withdrawn {
+      planned_grams(result.runs, lot) == 0 and result.holds[lot] is none
+    } else {
+      planned_grams(result.runs, lot) == if result.holds[lot] is none { grams } else { 0 }
+    }
   }
 
   rota = washing.rota(mill)
@@ -67,7 +72,7 @@ pub fn plan(mill: Mill) -> Plan {
     tanks_free_at: tanks_free_at(mill, rota.turns),
     drying_grams: mill.free_drying_grams(),
     largest_batch: largest_batch(mill.day),
-    unplanned: mill.unpulped,
+    unplanned: List.filled_by(mill.unpulped.size, lot => mill.waiting_grams(lot)),
   }
 
   var holds = List<Hold?>.filled(mill.unpulped.size, none)

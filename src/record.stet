@@ -62,7 +62,14 @@ fn trace_lot(state: Worker, lot: Size) -> List<Text> {
   }
 
   if mill.unpulped[lot] > 0 {
-    reason: Text = if state.held[lot] is some(held) { ": {held.why.reason}" } else { " yet" }
+    reason: Text = if whole.is_withdrawn {
+      ": withdrawn"
+    } else if state.held[lot] is some(held) {
+      ": {held.why.reason}"
+    } else {
+      " yet"
+    }
+
     lines.push("  {weight(mill.unpulped[lot])} not pulped{reason}")
   }
 

@@ -11,6 +11,8 @@ pub type Report =
   | spring(Litres)
   | lot(Arrival)
   | weigh(name: Text, grams: Grams)
+  | withdraw(name: Text)
+  | restore(name: Text)
   | plan
 
 pub data Arrival { name: Name, variety: Name, grams: Grams, picked: When }
@@ -20,7 +22,8 @@ pub type When = just_now | at(time.TimeOfDay) | on(time.Date, time.TimeOfDay)
 
 pub const help = "Type pulped N, washed N or spread N (with HH:MM or YYYY-MM-DD HH:MM if it was "
   + "earlier), water LITRES, spring LITRES-AN-HOUR or plan. For a lot, type "
-  + "lot NAME, VARIETY, KG, HH:MM (when it was picked, or YYYY-MM-DD HH:MM) or weigh NAME KG."
+  + "lot NAME, VARIETY, KG, HH:MM (when it was picked, or YYYY-MM-DD HH:MM), weigh NAME KG, "
+  + "withdraw NAME or restore NAME."
 
 pub fn parse(line: Str) -> Report? {
   lowered = line.lower_ascii()
@@ -34,6 +37,8 @@ pub fn parse(line: Str) -> Report? {
       (rest, kilos) = (after_first_word(line), words[words.size - 1])
       :weigh(rest[..rest.size - kilos.size].trim(), try parse_weight(kilos))
     }
+    ["withdraw", _, ..] => :withdraw(after_first_word(line))
+    ["restore", _, ..] => :restore(after_first_word(line))
     [word, number, ..] => {
       :done(try parse_work(word), try parse_batch(number), try parse_when(words[2..]))
     }
@@ -83,6 +88,9 @@ expect parse("pulped 1 14:40")
 expect parse("water 0") == :water(0) and parse("spring 45") == :spring(45)
 
 expect parse(" Weigh Lot 7\t640.5 ") == :weigh("Lot 7", 640_500)
+expect parse("WITHDRAW  Lot 7 ") == :withdraw("Lot 7") and parse("restore 7") == :restore("7")
+
+expect ["lot", "weigh", "withdraw", "restore"].all(word => help.contains("{word} NAME"))
 
 test "a lot's name and variety keep their case and inner spaces" {
   :lot(arrival) = parse(" LOT\tTop  Field ,Pink Bourbon,  85.5 , 11:30 ") else panic("it's a lot")
@@ -119,6 +127,8 @@ test "anything else is no report" {
       "weigh Ridge",
       "weigh Ridge 0",
       "weigh Ridge 640 kg",
+      "withdraw ",
+      "restore",
     )
   ) is none
 }

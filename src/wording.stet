@@ -41,9 +41,14 @@ pub fn turn(mill: Mill, planned: Turn) -> Text {
   "{start}, overlong by {length(slot.end - planned.limit)}"
 }
 
+// What hasn't been pulped of a lot, as in "262.5 kg of Ridge".
+pub fn rest(mill: Mill, lot: Size) -> Text {
+  "{weight(mill.unpulped[lot])} of {mill.day.lots[lot].name}"
+}
+
 pub fn hold(mill: Mill, lot: Size, why: Hold) -> Text {
   verb = if mill.now < mill.day.pulp_by(lot) { "Holding" } else { "Leaving" }
-  "{verb} {weight(mill.unpulped[lot])} of {mill.day.lots[lot].name}: {why.reason}."
+  "{verb} {rest(mill, lot)}: {why.reason}."
 }
 
 // Shows what's in the tanks, what's still to go in, and what's being held.

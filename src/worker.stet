@@ -34,7 +34,9 @@ pub fn Worker.new(take day: Day, now: Minute) -> Worker {
 pub fn Worker.is_finished(self) -> Bool {
   if @mill.day.open_until is some(until) and @mill.now < until { return false }
   @mill.batches.all(batch => batch.stage is :drying(_, _, _))
-    and every lot, grams in @mill.unpulped { grams == 0 or @mill.now >= @mill.day.pulp_by(lot) }
+    and every lot in 0..@mill.day.lots.size {
+      @mill.waiting_grams(lot) == 0 or @mill.now >= @mill.day.pulp_by(lot)
+    }
 }
 
 // Moves on to `time`, takes in a line if the crew typed one, and issues the tasks that are due.
@@ -115,7 +117,7 @@ fn Worker.announce_turns(self, before: [Turn], report: Report, edit said: Text) 
       :done(_, batch, _) => {
         batch != turn.batch and turn.minutes_over()?.sign() != was.minutes_over()?.sign()
       }
-      :lot(_) | :weigh(_, _) | :plan => false
+      :lot(_) | :weigh(_, _) | :withdraw(_) | :restore(_) | :plan => false
     }
 
     if is_news {
@@ -129,7 +131,7 @@ fn Worker.announce_holds(edit self, plan: Plan, edit said: Text) {
   claim if said.is_empty() { (old said).is_empty() and identical(self, old self) }
 
   for lot, hold in plan.holds {
-    if @mill.unpulped[lot] == 0 { continue }
+    if @mill.waiting_grams(lot) == 0 { continue }
     is_final = @mill.now >= @mill.day.pulp_by(lot)
     held = hold.map(why => Held { why: @held[lot]?.why else why, is_final })
     if held == @held[lot] { continue }
@@ -157,6 +159,8 @@ fn Worker.apply(edit self, report: Report, edit said: Text) {
     }
     :lot(arrival) => @add_lot(arrival, edit said)
     :weigh(name, grams) => @weigh(@lot_named(name), grams, edit said)
+    :withdraw(name) => @withdraw(@lot_named(name), edit said)
+    :restore(name) => @restore(@lot_named(name), edit said)
     :plan => said += wording.overview(@mill, planner.plan(@mill))
   }
 }
@@ -182,6 +186,17 @@ fn Worker.weigh(edit self, lot: Size, grams: Grams, edit said: Text) {
   answer = "{@mill.day.lots[lot].name} weighs {weight(grams)} (was {weight(was)})."
   is_left = @held[lot] is not none and @mill.now >= @mill.day.pulp_by(lot)
   if is_left { @say(edit said, answer) } else { @say_standing(lot, answer, edit said) }
+}
+
+fn Worker.withdraw(edit self, lot: Size, edit said: Text) {
+  @mill.set_withdrawn(lot, true)
+  @held[lot] = none
+  @say(edit said, "Withdrew {wording.rest(@mill, lot)}.")
+}
+
+fn Worker.restore(edit self, lot: Size, edit said: Text) {
+  @mill.set_withdrawn(lot, false)
+  @say_standing(lot, "Restored {wording.rest(@mill, lot)}.", edit said)
 }
 
 // Answers news of a lot, and says where that lot now stands, whatever the crew was told before.

@@ -352,3 +352,39 @@ test "a held lot keeps its reason if it's weighed just as its limit comes" {
   expect worker.step(480, "weigh L1 1").lines()[1..]
     == ["[Jan 01 08:00] Leaving 1 kg of L1: not enough drying space."]
 }
+
+test "withdrawing or restoring twice is accepted, and a held lot's hold is told afresh" {
+  var worker = afternoon()
+  for _ in 0..2 {
+    expect worker.answer("withdraw hollow") == ["Withdrew 300 kg of Hollow."]
+  }
+
+  for _ in 0..2 {
+    expect worker.answer("restore HOLLOW")
+      == ["Restored 300 kg of Hollow.", "Holding 300 kg of Hollow: not enough drying space."]
+  }
+
+  expect worker == afternoon()
+}
+
+test "a lot with no rest, or at its limit, can't be withdrawn or restored" {
+  var worker = started([("a", 400_000), ("b", 2_000_000), ("c", 2_000_000)])
+  _ = worker.step(40, "pulped 1")
+  expect worker.step(479, "withdraw L3").contains("Withdrew")
+  (now, name) = each((479, "L1"), (480, "L2"), (480, "L3"))
+  _ = worker.step(now)
+
+  before = copy worker
+  word = each("withdraw", "restore")
+  expect worker.answer("{word} {name}") == ["Refused: nothing of that lot can still be pulped."]
+  expect worker.answer("{word} L4") == ["Refused: there's no such lot."] and worker == before
+}
+
+test "a withdrawn lot isn't pulped, held or left, even if it's weighed to nothing and up again" {
+  var worker = started([("a", 2_000_000), ("b", 500_000)])
+  _ = worker.answer("withdraw L1") + worker.answer("withdraw L2")
+  for kilos in [400, 450] { expect worker.answer("weigh L2 {kilos}").size == 1 }
+  expect worker.step(40, "pulped 1").lines().size == 1 and worker.step(480) == ""
+  expect worker.answer("weigh L1 5") == ["L1 weighs 5 kg (was 2000 kg)."]
+  expect not worker.step(480, "plan").contains("L1")
+}
