@@ -333,3 +333,57 @@ test "a day whose lots have changed carries on from its original file, and from 
     expect run_command("run day.json today").exit_code == 3
   })
 }
+
+// What the program saved after "pulped 1", before lots could be added, weighed or withdrawn.
+const older_state = `{"mill":{"day":{"opens":30064860,"utc_offset":300,"limits":{"pulp_within":480,`
+  + `"ferment_at_least":960,"ferment_at_most":1200,"spare":30},"water":{"reservoir_litres":2000,`
+  + `"litres":1500,"spring_litres_per_hour":120},"pulper":{"grams_per_hour":600000,`
+  + `"litres_per_tonne":1000},"washer":{"grams_per_hour":800000,"litres_per_tonne":2000},`
+  + `"tanks":[{"name":"T1","grams":400000},{"name":"T2","grams":400000},{"name":"T3",`
+  + `"grams":250000}],"beds":[{"name":"Patio","grams":600000},{"name":"Roof","grams":450000}],`
+  + `"lots":[{"name":"Ridge","variety":"Caturra","grams":662500,"picked":30064680},`
+  + `{"name":"Creek","variety":"Geisha","grams":180250,"picked":30064740},{"name":"Gate",`
+  + `"variety":"Caturra","grams":90000,"picked":30064770},{"name":"Hollow","variety":"Bourbon",`
+  + `"grams":300000,"picked":30064800}]},"now":30064860,"reservoir":{"capacity":2000,`
+  + `"drops":66000,"spring":120},"unpulped":[0,180250,0,300000],"batches":[{"load":{"tank":0,`
+  + `"portions":[{"lot":0,"grams":400000}]},"stage":{"fermenting":30064860}},{"load":{"tank":1,`
+  + `"portions":[{"lot":0,"grams":262500},{"lot":2,"grams":90000}]},`
+  + `"stage":{"pulping":30064860}}],"ledger":{"opened":30064860,"opening":{"capacity":2000,`
+  + `"drops":90000,"spring":120},"entries":[{"at":30064860,"change":{"drawn":400}}]}},`
+  + `"held":[null,null,null,{"why":"drying_space","is_final":false}]}`
+
+test "a folder that an older program saved carries on, and its lots can be changed" {
+  with_tool(() => {
+    write_file("today/state.json", older_state)
+    typed = "weigh Creek 170\nwithdraw Hollow\nlot New, geisha, 5, 13:00\n"
+    first = run_command("run day.json today", input: typed)
+    expect first.stdout.starts_with("Still open since Mar 01 14:00: PULP 262.5 kg of Ridge")
+    expect run_command("run day.json today", input: "pulped 2\n").stdout
+      .contains("PULP 170 kg of Creek + 5 kg of New (Geisha)")
+    expect run_command("record today").stdout.contains("  300 kg not pulped: withdrawn")
+  })
+}
+
+test "whatever fails, each change to a lot that was acknowledged has been saved" {
+  with_tool(() => {
+    var told = ""
+    typed = "withdraw Creek\nlot New, a, 5, 13:00\nweigh New 6\nwithdraw Gate\nrestore Creek\n"
+    simulate(() => {
+      told = run_command("run day.json today", input: typed).stdout
+    })
+
+    power_loss()
+
+    saved = run_command("record today").stdout
+    for (answer, trace) in [
+      ("Added 5 kg", "  added Mar 01"),
+      ("New weighs 6 kg", "New: 6 kg"),
+      ("Withdrew 90 kg", "  90 kg not pulped: withdrawn"),
+      ("Restored 180.25 kg", "  180.25 kg not pulped yet"),
+    ] {
+      if told.contains(answer) { expect saved.contains(trace) }
+    }
+
+    expect run_command("run day.json today").exit_code == 3
+  })
+}
