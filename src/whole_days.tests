@@ -5,7 +5,7 @@ import ./day { Day, Limits, Lot, Machine, Place, Supply }
 import ./mill { Work }
 import ./planner
 import ./record
-import ./units { length }
+import ./units { Grams, length, weight }
 import ./worker { Worker }
 
 type Few = Int where 0 <= it <= 9
@@ -63,6 +63,7 @@ data Job { work: Work, batch: Int, ends: Int, litres: Int }
 type Farm {
   worker: Worker,
   saved: Text = "",  // the worker as it was when it last spoke
+  lots: List<Lot>,   // as the crew knows them
   now: Int = 0,
   drops: Int,
   spring: Int,
@@ -77,7 +78,12 @@ type Farm {
 
 fn Farm.new(day: Day) -> Farm {
   drops = day.water.litres * 60
-  Farm { worker: Worker.new(day, 0), drops, spring: day.water.spring_litres_per_hour }
+  Farm {
+    worker: Worker.new(day, 0),
+    lots: day.lots,
+    drops,
+    spring: day.water.spring_litres_per_hour,
+  }
 }
 
 fn Farm.step(edit self, line: Str? = none) {
@@ -147,13 +153,13 @@ fn read_grams(text: Str) -> Int {
   "{kilos}{(decimals else "").pad_end(3, '0')}".to_int() else panic("it's a weight")
 }
 
-data Share { lot: Lot, grams: Int }
+data Share { lot: Size, grams: Int }
 
 // Reads the coffee in an order, such as "[Jan 01 00:00] PULP 2 kg of L0 + 1.7 kg of L3 (Geisha) …".
-fn read_shares(day: Day, work: Work, order: Str) -> List<Share> {
+fn read_shares(lots: [Lot], work: Work, order: Str) -> List<Share> {
   rest = order.cut_text("] {work.name.upper_ascii()} ").1 else panic("it names its task")
   rest.cut_text(" (").0.split_text(" + ").map(part => {
-    lot = day.lots.first_where(each => part.ends_with(" of {each.name}")) else panic("it's a lot")
+    lot = lots.find_where(each => part.ends_with(" of {each.name}")) else panic("it's a lot")
     Share { lot, grams: read_grams(part) }
   })
 }
@@ -172,11 +178,25 @@ fn Farm.spread(edit self, order: Str) -> Int {
   total
 }
 
+// What the crew hasn't been told to pulp of a lot.
+fn Farm.rest_of(self, lot: Size) -> Int {
+  shares = @coffee.values().flat_map(each => each)
+  @lots[lot].grams - shares.filter(share => share.lot == lot).sum(share => share.grams)
+}
+
+// Each lot that goes to the pulper is really there, and the beds have room for all its rest.
+fn Farm.check_lots_pulped(self, shares: [Share]) {
+  expect shares.all(share => not @lots[share.lot].is_withdrawn and @rest_of(share.lot) >= 0)
+  pulped = @coffee.values().flat_map(each => each).sum(share => share.grams)
+  expect pulped + shares.sum(share => @rest_of(share.lot))
+    <= @worker.mill.day.beds.sum(bed => bed.grams)
+}
+
 // Checks that a task can really be done. Like a crew, it goes by the order's words, and not by the
 // worker's state.
 fn Farm.begin(edit self, work: Work, batch: Int, order: Str) {
   day = @worker.mill.day
-  shares = read_shares(day, work, order)
+  shares = read_shares(@lots, work, order)
   grams = shares.sum(share => share.grams)
   expect @coffee.get(batch) == if work is :pulp { none } else { some(shares) }
   @coffee[batch] = shares
@@ -190,7 +210,8 @@ fn Farm.begin(edit self, work: Work, batch: Int, order: Str) {
   if work is :pulp {
     expect not @batch_in.has(tank.name) and grams <= tank.grams
     @batch_in[tank.name] = batch
-    lots = shares.map(share => share.lot)
+    @check_lots_pulped(shares)
+    lots = shares.map(share => @lots[share.lot])
     expect Set.of(lots.map(lot => lot.variety)).size == 1
     expect lots.all(lot => lot.picked <= @now < lot.picked + day.limits.pulp_within)
   } else {
@@ -235,9 +256,9 @@ fn Farm.finish(edit self) -> Int {
   mill = @worker.mill
   shares = @coffee.values().flat_map(each => each)
   expect shares.sum(share => share.grams) <= mill.day.beds.sum(bed => bed.grams)
-  for index, lot in mill.day.lots {
-    pulped = shares.filter(share => share.lot == lot).sum(share => share.grams)
-    expect pulped + mill.unpulped[index] == lot.grams
+  expect mill.unpulped == List.filled_by(@lots.size, lot => @rest_of(lot))
+  for lot in @lots {
+    expect record.text(@worker).contains("{lot.name}: {weight(lot.grams)} of")
   }
 
   // Each lot that's left has a reason.
@@ -284,6 +305,21 @@ test "power cuts change nothing in the day's record" (sketch: Sketch, waits: [Fe
 type Mishap = leak_to(Few) | spring_of(Few) | delay_of(Delay) | power_cut
 type Delay = Int where -3 <= it <= 30
 
+fn Farm.suffer(edit self, mishap: Mishap) {
+  match mishap {
+    :leak_to(litres) => {
+      @drops = litres * 60
+      @step("water {litres}")
+    }
+    :spring_of(flow) => {
+      @spring = flow * flow
+      @step("spring {@spring}")
+    }
+    :delay_of(minutes) => @delay = minutes
+    :power_cut => @cut_power()
+  }
+}
+
 test "whatever goes wrong, every task can be done and the record is true" (
   sketch: Sketch,
   mishaps: [(Few, Mishap); 6],
@@ -292,21 +328,77 @@ test "whatever goes wrong, every task can be done and the record is true" (
   farm.follow(farm.worker.begin(0))
   for (wait, mishap) in mishaps {
     for _ in 0..wait * 2 { farm.pass_minute() }
-    match mishap {
-      :leak_to(litres) => {
-        farm.drops = litres * 60
-        farm.step("water {litres}")
-      }
-      :spring_of(flow) => {
-        farm.spring = flow * flow
-        farm.step("spring {farm.spring}")
-      }
-      :delay_of(minutes) => farm.delay = minutes
-      :power_cut => farm.cut_power()
-    }
+    farm.suffer(mishap)
   }
 
   farm.spring = 60
   farm.step("spring 60")
   _ = farm.finish()
+}
+
+type News =
+  | arrives(size: Few, picked: Few, is_geisha: Bool)
+  | weighs(lot: Few, size: Few)
+  | withdrawn(lot: Few, is_withdrawn: Bool)
+  | mishap(Mishap)
+
+// The crew expects a refusal just when its own books call for one, and then nothing changes.
+fn Farm.expect_refusal(edit self, line: Str) {
+  before = copy @worker
+  expect @worker.step(@now, line).contains("Refused: ") and @worker == before
+}
+
+fn Farm.tell(edit self, news: News) {
+  pulp_within = @worker.mill.day.limits.pulp_within
+  match news {
+    :arrives(size, when, is_geisha) => {
+      (name, variety) = ("L{@lots.size}", if is_geisha { "Geisha" } else { "Caturra" })
+      picked = max(@now + 10 - when * 5, 0)
+      shown = "1970-01-01 {(picked / 60).zero_pad(2)}:{(picked % 60).zero_pad(2)}"
+      line = "lot {name}, {variety}, {1 + size}, {shown}"
+      if @now >= picked + pulp_within { return @expect_refusal(line) }
+      @lots.push(Lot { name, variety, grams: (1 + size) * 1000, picked })
+      @step(line)
+    }
+    :weighs(number, size) => {
+      (lot, grams) = (number % @lots.size, Grams((1 + size * 2) * 1000))
+      line = "weigh l{lot} {grams / 1000}"
+      if grams < @lots[lot].grams - @rest_of(lot) { return @expect_refusal(line) }
+      @lots[lot].grams = grams
+      @step(line)
+    }
+    :withdrawn(number, is_withdrawn) => {
+      lot = number % @lots.size
+      line = "{if is_withdrawn { "withdraw" } else { "restore" }} l{lot}"
+      if @rest_of(lot) == 0 or @now >= @lots[lot].picked + pulp_within {
+        return @expect_refusal(line)
+      }
+
+      @lots[lot].is_withdrawn = is_withdrawn
+      @step(line)
+    }
+    :mishap(mishap) => @suffer(mishap)
+  }
+}
+
+test "however the lots change, every task can be done and the record is true" (
+  sketch: Sketch,
+  day_of_news: [(Few, News); 12],
+) {
+  day = Day { ..sketch.day(), open_until: 120 }
+  var farm = Farm.new(day)
+  farm.follow(farm.worker.begin(0))
+  for (wait, news) in day_of_news {
+    for _ in 0..wait { farm.pass_minute() }
+    farm.tell(news)
+  }
+
+  farm.spring = 60
+  farm.step("spring 60")
+  _ = farm.finish()
+  expect farm.worker.mill.day.as_filed() == day
+  expect record.text(farm.worker).count("not pulped: withdrawn")
+    == List
+      .filled_by(farm.lots.size, lot => farm.lots[lot].is_withdrawn and farm.rest_of(lot) > 0)
+      .count(is_shown => is_shown)
 }

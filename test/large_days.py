@@ -55,6 +55,14 @@ def rehearse():
     raise AssertionError("the day didn't end")
 
 
+def type_all(lines):
+    done = subprocess.run(
+        [PROGRAM, "rehearse", "day.json"], input="\n".join(lines), capture_output=True, text=True
+    )
+    assert done.returncode == 3 and "Refused" not in done.stdout, done.stderr
+    return done.stdout
+
+
 def weights(count):
     return [20_000 + i * 7919 % 400_000 + (3_000_000 if i % 50 == 0 else 0) for i in range(count)]
 
@@ -71,3 +79,14 @@ traces = re.findall(r"^L\d+: .*\n((?:  .*\n)+)", record, re.M)
 totals = [sum(map(Decimal, re.findall(r"^  ([\d.]+) kg", trace, re.M))) * 1000 for trace in traces]
 assert totals == weights(300)
 assert "shared with" in record and "OVERLONG" in record
+
+write_day([10**12], [10**12] * 3, 10**9, 10**9, 10**12)
+shown = type_all(["lot New, V0, 1000000000, 00:00", "withdraw New", "weigh L0 1000000000"])
+assert "Added 1000000000 kg" in shown and "1000000000 kg not pulped: withdrawn" in shown
+
+write_day(weights(1), [2_000_000] * 40, 20_000, 4000, 12_000_000)
+added = [f"lot New {i}, v{i % 7}, {grams / 1000}, 00:00" for i, grams in enumerate(weights(200))]
+changes = ["weigh new {} 50.001", "withdraw new {}", "restore new {}"]
+shown = type_all(added + [change.format(i) for change in changes for i in range(0, 200, 10)])
+assert shown.count("\n  added ") == 200 and shown.count(": 50.001 kg of ") == 20
+assert shown.count("Restored") == 20 and "withdrawn" not in shown
