@@ -137,9 +137,19 @@ pub type Mill {
   claim every method {
     every lot, was in old @day.lots {
       if was.is_withdrawn {
-        @batches.sum(batch => batch.load.grams_of(lot))
-          == old @batches.sum(batch => batch.load.grams_of(lot))
+        issued_grams(@batches, lot) == issued_grams(old @batches, lot)
       }
+    }
+  }
+
+  // No lot is dropped or turned into another, so a batch always holds the coffee that it did.
+  claim every method {
+    every index, was in old @day.lots {
+      @day.lots.get(index) is some(lot)
+        and lot.name == was.name
+        and lot.variety == was.variety
+        and lot.picked == was.picked
+        and lot.added == was.added
     }
   }
 
@@ -147,6 +157,12 @@ pub type Mill {
   claim every method { @day.as_filed() == (old @day).as_filed() }
 
 pub Mill is Json
+
+spec fn issued_grams(batches: [Batch], lot: Int) -> Int {
+  batches.sum(batch => {
+    batch.load.portions.sum(portion => if portion.lot == lot { portion.grams } else { 0 })
+  })
+}
 
 // Whether a stage is the same as before, or is the next one and keeps the confirmed times.
 spec fn follows_from(stage: Stage, before: Stage) -> Bool {
@@ -189,6 +205,13 @@ pub fn Mill.advance_to(edit self, time: Minute) {
 
 pub fn Mill.add_lot(edit self, name: Name, variety: Name, grams: Grams, picked: Int) {
   claim if fails { identical(self, old self) }
+  claim if succeeds {
+    @day.lots.last() is some(added)
+      and @day.lots == old @day.lots + [added]
+      and added.name == name
+      and added.grams == grams
+      and added.picked == picked
+  }
 
   if @day.find_lot(name) is not none { fail Refusal.name_taken }
   if @now >= picked + @day.limits.pulp_within { fail Refusal.past_limit }
@@ -202,9 +225,9 @@ pub fn Mill.add_lot(edit self, name: Name, variety: Name, grams: Grams, picked: 
 // Sets a lot's whole weight, including what's already in batches.
 pub fn Mill.weigh(edit self, lot: Size, grams: Grams) {
   require lot < @day.lots.size
-  claim fails == (grams < old @batches.sum(batch => batch.load.grams_of(lot)))
+  claim fails == (grams < issued_grams(old @batches, lot))
   claim if fails { identical(self, old self) } else { @day.lots[lot].grams == grams }
-  claim @batches == old @batches
+  claim @batches == old @batches and @day.lots[lot].is_withdrawn == old @day.lots[lot].is_withdrawn
 
   was = @day.lots[lot].grams
   issued = was - @unpulped[lot]
@@ -218,6 +241,9 @@ pub fn Mill.weigh(edit self, lot: Size, grams: Grams) {
 // Withdraws the rest of a lot, or restores it.
 pub fn Mill.set_withdrawn(edit self, lot: Size, is_withdrawn: Bool) {
   require lot < @day.lots.size
+  claim succeeds
+    == (issued_grams(old @batches, lot) < old @day.lots[lot].grams
+      and @now < @day.lots[lot].picked + @day.limits.pulp_within)
   claim if fails { identical(self, old self) } else { @day.lots[lot].is_withdrawn == is_withdrawn }
 
   if @unpulped[lot] == 0 or @now >= @day.pulp_by(lot) { fail Refusal.nothing_to_pulp }
