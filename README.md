@@ -2,8 +2,9 @@
 
 Moves a day's coffee lots through pulping, fermentation and washing to the drying beds. It admits a
 lot only when the plan has water and drying space for all of it, divides large lots among tanks,
-gives the crew their tasks, and revises the washing turns when the spring runs low. The record
-traces each lot, and shows any overlong fermentation.
+gives the crew their tasks, and revises the washing turns when the spring runs low. Lots can be
+added, weighed and withdrawn as the day runs. The record traces each lot, and shows any overlong
+fermentation.
 
 ## Running it
 
@@ -17,7 +18,12 @@ traces each lot, and shows any overlong fermentation.
 The rehearsal prints [examples/transcript.txt](examples/transcript.txt). `run` follows the real
 clock, so first set `opens` to today. It watches the clock and the keyboard together, while the
 pulper, the washer and the beds each have work in hand. It saves the day in the folder before it
-says anything, so after Ctrl-C or a power cut, the same command carries on.
+says anything, so after Ctrl-C or a power cut, the same command carries on. Leave the day's
+file as it was, since the folder keeps the crew's changes to the lots.
+
+The computer's clock is trusted. If it jumps ahead, washing is issued early and lots are left for
+good. If it's set back, the mill's time stands still until it catches up, with a warning only at a
+start, and the record understates the fermentation by that much.
 
     [Jan 06 14:00] PULP 400 kg of Ridge (Caturra) into T1, using 400 L. Then type: pulped 1
 
@@ -31,6 +37,9 @@ says anything, so after Ctrl-C or a power cut, the same command carries on.
 | `withdraw Gate`, `restore Gate` | take the rest of a lot out of the plan, since it was sold or never came, or bring it back |
 | `plan` | see the current plan |
 | `at 14:40` | move the clock on, in a rehearsal |
+
+Names may have spaces, and can be typed in any case. Lots can be added until the day ends, so set
+`open_until` if more are expected.
 
 It exits with 0 when it's done, 1 if the saved day or the output can't be read or written, 2 if it
 can't start with what it was given, and 3 if the input ends before the day does.
@@ -56,7 +65,13 @@ Copy [examples/day.json](examples/day.json). Every weight is in grams of picked 
 Proved:
 - No planned load mixes two varieties. That its tank is empty is checked as it's pulped.
 - In every plan, a lot's portions add up to exactly what's left of it, or else the lot is held and
-  has none. Through the day, its batches and what hasn't been pulped add up to the whole.
+  has none. A withdrawn lot is neither planned nor held. Through the day, a lot's batches and what
+  hasn't been pulped add up to its latest weight.
+- The mill accepts a weighing just when it's no less than has been issued, and no weighing changes a
+  batch or restores a lot. It withdraws or restores a lot just when that has a rest and hasn't
+  reached its limit. A refusal changes nothing. Finding the lot that the crew named is only tested.
+- The mill never drops a lot, or changes its name, variety or time of picking. Whatever is added,
+  weighed or withdrawn, the day that it compares with the file stays the same.
 - A batch's shares of the beds add up to the batch, and all the batches together give no bed more
   than it holds.
 - The mill accepts a confirmation just when that task was open at that time. One that it refuses
@@ -72,12 +87,14 @@ Proved:
 Checked on every pulping or washing, where the worker would stop before it issued a bad task. It's
 proved that nothing which breaks these rules gets past the checks:
 - The current plan has water and drying space for all that's left of each lot being pulped, on top
-  of the coffee in the tanks. [src/coverage.stet](src/coverage.stet) spells that out:
+  of the coffee in the tanks, whether or not the lot was added, reweighed or restored.
+  [src/coverage.stet](src/coverage.stet) spells that out:
   - Followed minute by minute, the reservoir holds each planned task's water when that task starts.
     This supposes that the worker's level and flow are right, and that tasks keep to their times.
   - Neither machine is hurried, or is given two loads at once.
   - Each new batch's washing lies between the limits on fermentation. A batch that's already in a
     tank is only planned to be overlong if the washer has no room for it sooner.
+- Nothing of a lot is pulped while it's withdrawn.
 - A batch is of one variety, fits an empty tank and fits on the beds, and isn't washed before the
   shortest fermentation. A saved day is checked for these as it's read.
 
@@ -93,6 +110,9 @@ Only tested, much of it on generated days whose model crew goes by the printed o
   for water would make another overlong.
 - That the orders name the right coffee, tanks, beds and litres.
 - That the record shows every overlong fermentation, and gives a reason for each lot that's left.
+- Which new lots are refused, how a typed variety is spelled, and what the crew is told and the
+  record shows of a lot that's added, weighed, withdrawn or restored.
+- That a day lasts until `open_until`, and that folders from before lots could change still work.
 - The reading of the day's file and the crew's lines and dates, the washing turns and the warnings.
 - That nothing the crew was told is lost in a kill, a power cut or a failing disk.
 
