@@ -1,16 +1,15 @@
 # Notes
 
 ## Open questions
-- **Should withdrawing the last lot end the day at once?** It does, if every batch is spread and `open_until` has passed or isn't set. That lot can't then be restored. The same goes for a weighing that leaves nothing.
-- **Can a mistyped `lot` line be put right?** Only its weight can. For a wrong variety or time, the crew withdraws the lot and adds it under another name, since the first name stays taken.
+- **What should happen when a lot that has shared a tank turns out to be another variety?** The ticket has a correction cover what's been pulped, but the record would then show two varieties in one tank, against rule 1. So it's refused, even after the tank is washed out, and the lot keeps its old label. That also holds if every lot in the tank was mislabelled alike, since they're corrected one at a time. Should the crew be able to correct them together, or to mark a batch as mixed?
 
 ## Rules that must always hold
-1. Lots of different varieties never share a tank.
+1. Lots of different varieties never share a tank, and no correction makes it so afterwards.
 2. A lot isn't pulped unless the current plan has water and drying space for all its rest, even if it was added, reweighed or restored. A withdrawn one never is.
-3. The gram weights of a lot's portions and its rest always add up to its latest weight, and no weighing changes an issued batch.
+3. The gram weights of a lot's portions and its rest always add up to its latest weight, and no weighing changes an issued batch. A correction changes no weight, and no issued batch's tank or confirmed times.
 4. No tank is filled beyond its size, or filled again before it has been washed out.
 5. Coffee isn't sent to be washed before the farmer's shortest fermentation, and the record shows every fermentation that ran past the longest.
-6. No task that was issued, and no confirmation, lot, weight, withdrawal or restoring that was acknowledged, is forgotten after a power cut.
+6. No task that was issued, and no confirmation, lot, weight, correction, withdrawal or restoring that was acknowledged, is forgotten after a power cut.
 
 ## Other rules
 - Time goes in whole minutes, and the seconds of a typed time are dropped. A task's minutes and litres are rounded up. A task can be issued at any hour.
@@ -28,14 +27,16 @@
 - Batches are washed oldest first. One that will be overlong anyway gives way to those that can be saved, if that leaves fewer unwashed, or else fewer overlong minutes in all.
 - While a batch in a tank has no water in sight, or will be overlong for want of it, nothing more is pulped, not even the rest of a divided lot. That includes a batch that's made later by another's wait for water. Water more than 30 days off isn't in sight.
 - An issued task is never withdrawn, and a confirmation can't be taken back. An overdue one gets a reminder every 30 minutes.
-- The day ends when any `open_until` has come, every batch is spread, and every lot has been pulped, is withdrawn or has passed its limit for pulping. Lots can be added until then.
-- The record gives the reason that first put a lot on its last hold, or the one that was given when it was last weighed or restored. Only `plan` shows the present reason.
+- The day ends when any `open_until` has come, every batch is spread, and every lot has been pulped, is withdrawn or has passed its limit for pulping. Lots can be added until then. So withdrawing the last lot, or weighing it down to nothing, may end the day at once.
+- The record gives the reason that first put a lot on its last hold, or the one that was given when it was last weighed, corrected or restored. Only `plan` shows the present reason.
 - `record` shows the day as it stands by the computer's clock, even if the worker is stopped. It saves nothing.
 - A day that's first run after every lot's limit for pulping is saved as finished, with each lot left as past that limit.
-- A day's file can't be changed once its folder has been started, not even to match what the crew has added or weighed.
+- A day's file can't be changed once its folder has been started, not even to match what the crew has added, weighed or corrected.
 - A typed lot is listed last, and is planned like any other. Its time alone is when the clocks last showed it, and with a date it may be in the future. It's refused if its name is taken, in any case, or else if it has reached its limit for pulping.
-- A typed variety takes the spelling of the day's, if just one spelling matches it, ignoring case. A typed lot's name and variety can't have a comma.
+- A typed variety takes the spelling of the other lots' present varieties, if just one spelling matches it, ignoring case. That's so even if it's typed just as the lot already has it. A typed variety, and an added lot's name, can't have a comma.
 - A weighing sets a lot's whole weight, and is refused below what has been issued. It doesn't bring back a withdrawn lot. The record lists every weighing, even one that changed nothing.
+- A correction sets the variety of a whole lot, including what has been pulped, at any time until the day ends. It doesn't bring back a withdrawn lot. The record lists every correction, oldest first and below the weighings, even one that changed nothing. A time of picking can't be corrected.
+- Once a lot's pulping has been issued together with another's, a correction that would change its variety is refused. Sharing that's only planned is no bar.
 - A withdrawn rest isn't planned, held or left. Withdrawing and restoring can be repeated, but are refused for a lot that has no rest or has reached its limit.
-- After adding, weighing or restoring, the crew is told that lot's pulping turn, or its hold with the present reason, before any news of other lots. Nothing is added for a lot that's withdrawn or has no rest. A lot that was already left keeps its reason and gets no line, even if it's weighed down to nothing and up again.
+- After adding, weighing, correcting or restoring, the crew is told that lot's pulping turn, or its hold with the present reason, before any news of other lots. Nothing is added for a lot that's withdrawn or has no rest. A lot that was already left keeps its reason and gets no line, even if it's weighed down to nothing and up again.
 - To keep the arithmetic exact, a weight is at most a million tonnes, a volume a billion litres, a machine's use of water a million litres a tonne, and a timing limit 30 days. A typed weight beyond that, or a picking some 7,500 years off, isn't understood.
