@@ -15,15 +15,24 @@ pub data Lot {
   variety: Name,
   grams: Grams,
   picked: Minute,
-  added: Minute? = none,           // when the crew typed it, if it isn't from the day's file
-  weighings: List<Weighing> = [],  // These are oldest first, and `grams` is the latest weight.
-  is_withdrawn: Bool = false,      // whether the part that isn't in batches is out of the plan
+  added: Minute? = none,               // when the crew typed it, if it isn't from the day's file
+  weighings: List<Weighing> = [],      // These are oldest first, and `grams` is the latest weight.
+  is_withdrawn: Bool = false,          // whether the part that isn't in batches is out of the plan
+  corrections: List<Correction> = [],  // These are oldest first, and `variety` is the latest.
 }
 
 pub data Weighing { at: Minute, was: Grams }
+pub data Correction { at: Minute, was: Name }
 
 fn Lot.as_filed(self) -> Lot {
-  Lot { ..self, grams: @weighings.first()?.was else @grams, weighings: [], is_withdrawn: false }
+  Lot {
+    ..self,
+    variety: @corrections.first()?.was else @variety,
+    grams: @weighings.first()?.was else @grams,
+    weighings: [],
+    is_withdrawn: false,
+    corrections: [],
+  }
 }
 
 // A fermentation tank or a drying bed.

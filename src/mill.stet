@@ -1,7 +1,7 @@
 // Where every gram of the day's coffee is. This is all of the worker's state, and it only changes
 // by the methods here.
 import json { Json }
-import ./day { Day, Lot, Name, Weighing }
+import ./day { Correction, Day, Lot, Name, Weighing }
 import ./ledger { Change, Ledger }
 import ./units { Grams, Litres, Minute }
 import ./water { Reservoir }
@@ -16,6 +16,10 @@ pub fn Load.grams(self) -> Int { @portions.sum(portion => portion.grams) }
 
 pub fn Load.grams_of(self, lot: Size) -> Int {
   @portions.sum(portion => if portion.lot == lot { portion.grams } else { 0 })
+}
+
+fn Load.is_shared_by(self, lot: Size) -> Bool {
+  @portions.any(portion => portion.lot == lot) and @portions.any(portion => portion.lot != lot)
 }
 
 // A load whose pulping has been issued. It stays together from there to the beds.
@@ -61,6 +65,7 @@ pub table Refusal | reason: Str {
   no_such_lot     | "there's no such lot"
   below_issued    | "more than that has gone to the pulper"
   nothing_to_pulp | "nothing of that lot can still be pulped"
+  would_mix       | "that would put two varieties in one tank"
 }
 
 // A typed date is beyond the range of a Minute.
@@ -142,12 +147,13 @@ pub type Mill {
     }
   }
 
-  // No lot is dropped or turned into another, so a batch always holds the coffee that it did.
+  // No lot is dropped or turned into another, so a batch always holds the coffee that it did. Its
+  // variety only changes by a correction that's kept for the record.
   claim every method {
     every index, was in old @day.lots {
       @day.lots.get(index) is some(lot)
         and lot.name == was.name
-        and lot.variety == was.variety
+        and is_same_or_corrected(lot, was, @now)
         and lot.picked == was.picked
         and lot.added == was.added
     }
@@ -162,6 +168,11 @@ spec fn issued_grams(batches: [Batch], lot: Int) -> Int {
   batches.sum(batch => {
     batch.load.portions.sum(portion => if portion.lot == lot { portion.grams } else { 0 })
   })
+}
+
+spec fn is_same_or_corrected(lot: Lot, before: Lot, now: Minute) -> Bool {
+  (lot.variety == before.variety and lot.corrections == before.corrections)
+    or lot.corrections == before.corrections + [Correction { at: now, was: before.variety }]
 }
 
 // Whether a stage is the same as before, or is the next one and keeps the confirmed times.
@@ -236,6 +247,20 @@ pub fn Mill.weigh(edit self, lot: Size, grams: Grams) {
   @day.lots[lot].grams = grams
   @day.lots[lot].weighings.push(Weighing { at: @now, was })
   @unpulped[lot] = grams - issued
+}
+
+// Sets the variety of a whole lot, including what's already in batches. Coffee that has shared a
+// tank stays mixed, so a batch counts even after it has been washed out.
+pub fn Mill.correct_variety(edit self, lot: Size, variety: Name) {
+  require lot < @day.lots.size
+
+  was = copy @day.lots[lot].variety
+  if variety != was and @batches.any(batch => batch.load.is_shared_by(lot)) {
+    fail Refusal.would_mix
+  }
+
+  @day.lots[lot].variety = variety
+  @day.lots[lot].corrections.push(Correction { at: @now, was })
 }
 
 // Withdraws the rest of a lot, or restores it.

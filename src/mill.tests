@@ -72,6 +72,50 @@ test "a load can't have any of a withdrawn lot" {
   expect mill.can_take(load)
 }
 
+test "a correction decides which lots can share a tank, and leaves the day as it was filed" {
+  var mill = opened()
+  mill.correct_variety(gate, "Typica")
+  mill.correct_variety(gate, "Geisha")
+  expect not mill.can_take(load_of(0, [(ridge, 1), (gate, 1)]))
+  expect mill.can_take(load_of(0, [(creek, 1), (gate, 1)]))
+  expect mill.day.lots[gate].corrections.map(correction => correction.was) == ["Caturra", "Typica"]
+  expect mill.day.as_filed() == example_day()
+}
+
+// Takes the first batch, which is being pulped, through this many of its later stages.
+fn Mill.move_on(edit self, stages: Int) {
+  if stages >= 1 { @confirm(0, :pulp, @now) }
+  @advance_to(@now + 960)
+  if stages >= 2 { @start_washing(0) }
+  if stages >= 3 { @confirm(0, :wash, @now) }
+  if stages >= 4 { @confirm(0, :spread, @now) }
+}
+
+test "a lot that had its tank to itself can be corrected at any stage, and its batch stays put" {
+  var mill = opened()
+  mill.start_pulping(load_of(0, [(ridge, 400_000)]))
+  mill.move_on(each(0..=4))
+
+  before = copy mill
+  mill.correct_variety(ridge, "Typica")
+  expect mill.day.lots[ridge].variety == "Typica"
+  expect mill.batches == before.batches and mill.unpulped == before.unpulped
+}
+
+test "a lot that has shared a tank keeps its variety at every stage, and doesn't bind other lots" {
+  var mill = opened()
+  mill.start_pulping(load_of(0, [(ridge, 1), (gate, 1)]))
+  mill.move_on(each(0..=4))
+
+  (before, lot) = (copy mill, each(ridge, gate))
+  expect mill.correct_variety(lot, each("Geisha", "caturra")) fails :would_mix
+  expect mill == before
+
+  mill.correct_variety(lot, "Caturra")
+  mill.correct_variety(creek, "Typica")
+  expect mill.day.lots.map(each => each.corrections.size).sum() == 2
+}
+
 test "a confirmation has to match an open task" {
   var mill = opened()
   expect mill.confirm(0, :pulp, mill.now) fails :no_such_batch
