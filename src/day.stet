@@ -74,10 +74,13 @@ pub fn Day.find_lot(self, name: Str) -> Size? {
   @lots.find_where(lot => unicode.name_key(lot.name) == key)
 }
 
-// A typed variety takes the day's spelling, unless the day has two that differ only in case.
-pub fn Day.spelling_of(self, variety: Name) -> Name {
+// A typed variety takes the other lots' spelling, unless they have two that differ only in case.
+pub fn Day.spelling_of(self, variety: Name, corrected_lot: Size? = none) -> Name {
+  var others = @lots.map(lot => lot.variety)
+  if corrected_lot is some(lot) { _ = others.remove(lot) }
+
   key = unicode.name_key(variety)
-  alike = @lots.map(lot => lot.variety).filter(known => unicode.name_key(known) == key)
+  alike = others.filter(known => unicode.name_key(known) == key)
   if alike.first() is some(first) and alike.all(other => other == first) { first } else { variety }
 }
 

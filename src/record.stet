@@ -49,6 +49,10 @@ fn trace_lot(state: Worker, lot: Size) -> List<Text> {
     lines.push("  weighed {mill.day.clock(weighing.at)}, was {weight(weighing.was)}")
   }
 
+  for correction in whole.corrections {
+    lines.push("  corrected {mill.day.clock(correction.at)}, was {correction.was}")
+  }
+
   for index, batch in mill.batches {
     grams = batch.load.grams_of(lot)
     if grams == 0 { continue }

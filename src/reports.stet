@@ -11,6 +11,7 @@ pub type Report =
   | spring(Litres)
   | lot(Arrival)
   | weigh(name: Text, grams: Grams)
+  | variety(name: Text, variety: Name)
   | withdraw(name: Text)
   | restore(name: Text)
   | plan
@@ -23,7 +24,7 @@ pub type When = just_now | at(time.TimeOfDay) | on(time.Date, time.TimeOfDay)
 pub const help = "Type pulped N, washed N or spread N (with HH:MM or YYYY-MM-DD HH:MM if it was "
   + "earlier), water LITRES, spring LITRES-AN-HOUR or plan. For a lot, type "
   + "lot NAME, VARIETY, KG, HH:MM (when it was picked, or YYYY-MM-DD HH:MM), weigh NAME KG, "
-  + "withdraw NAME or restore NAME."
+  + "variety NAME, VARIETY, withdraw NAME or restore NAME."
 
 pub fn parse(line: Str) -> Report? {
   lowered = line.lower_ascii()
@@ -37,6 +38,7 @@ pub fn parse(line: Str) -> Report? {
       (rest, kilos) = (after_first_word(line), words[words.size - 1])
       :weigh(rest[..rest.size - kilos.size].trim(), try parse_weight(kilos))
     }
+    ["variety", ..] => parse_correction(after_first_word(line))
     ["withdraw", _, ..] => :withdraw(after_first_word(line))
     ["restore", _, ..] => :restore(after_first_word(line))
     [word, number, ..] => {
@@ -61,6 +63,13 @@ fn parse_arrival(text: Str) -> Arrival? {
     grams: try parse_weight(kilos),
     picked: try parse_when(picked.words().list()),
   }
+}
+
+// A name from the day's file may have commas of its own.
+fn parse_correction(text: Str) -> Report? {
+  (name, variety) = text.cut_last(',')
+  if name.is_blank() { return none }
+  :variety(name.trim(), try Name.of(unicode.trim(try variety)))
 }
 
 fn parse_when(words: [Str]) -> When? {
@@ -90,7 +99,12 @@ expect parse("water 0") == :water(0) and parse("spring 45") == :spring(45)
 expect parse(" Weigh Lot 7\t640.5 ") == :weigh("Lot 7", 640_500)
 expect parse("WITHDRAW  Lot 7 ") == :withdraw("Lot 7") and parse("restore 7") == :restore("7")
 
-expect ["lot", "weigh", "withdraw", "restore"].all(word => help.contains("{word} NAME"))
+expect parse(" VARIETY\tRidge, upper ,  Pink  Bourbon ")
+  == :variety("Ridge, upper", "Pink  Bourbon")
+
+expect parse("variety 7,a") == :variety("7", "a")
+
+expect ["lot", "weigh", "variety", "withdraw", "restore"].all(word => help.contains("{word} NAME"))
 
 test "a lot's name and variety keep their case and inner spaces" {
   :lot(arrival) = parse(" LOT\tTop  Field ,Pink Bourbon,  85.5 , 11:30 ") else panic("it's a lot")
@@ -127,6 +141,13 @@ test "anything else is no report" {
       "weigh Ridge",
       "weigh Ridge 0",
       "weigh Ridge 640 kg",
+      "variety",
+      "variety Gate Bourbon",
+      "variety Gate, ",
+      "variety Gate, Bourbon,",
+      "variety , Bourbon",
+      "variety, Gate, Bourbon",
+      "variety Gate, Pink\tBourbon",
       "withdraw ",
       "restore",
     )

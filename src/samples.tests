@@ -19,8 +19,13 @@ pub fn day_with(lots: [(Str, Grams)]) -> Day {
   day
 }
 
+// The example's file with other lots.
+pub fn file_with(lots: Str) -> Text {
+  example = example_file.utf8_lossy()
+  example.cut_text(`"lots"`).0 + `"lots": [` + lots + `]}`
+}
+
 // The example's file with other lots, and a time until which the day stays open.
 pub fn file_open_until(until: Str, lots: Str = "") -> Text {
-  example = example_file.utf8_lossy()
-  example.cut_text(`"lots"`).0 + `"lots": [` + lots + `], "open_until": "` + until + `"}`
+  file_with(lots).trim_suffix(`}`) + `, "open_until": "` + until + `"}`
 }

@@ -3,7 +3,7 @@
 import json { Json }
 import ./admission
 import ./alerts
-import ./day { Day }
+import ./day { Day, Name }
 import ./mill { Mill, Refusal, TimeOutOfRange, Work }
 import ./planner { Hold, Plan }
 import ./reports { Arrival, Report, When }
@@ -117,7 +117,7 @@ fn Worker.announce_turns(self, before: [Turn], report: Report, edit said: Text) 
       :done(_, batch, _) => {
         batch != turn.batch and turn.minutes_over()?.sign() != was.minutes_over()?.sign()
       }
-      :lot(_) | :weigh(_, _) | :withdraw(_) | :restore(_) | :plan => false
+      :lot(_) | :weigh(_, _) | :variety(_, _) | :withdraw(_) | :restore(_) | :plan => false
     }
 
     if is_news {
@@ -159,6 +159,7 @@ fn Worker.apply(edit self, report: Report, edit said: Text) {
     }
     :lot(arrival) => @add_lot(arrival, edit said)
     :weigh(name, grams) => @weigh(@lot_named(name), grams, edit said)
+    :variety(name, variety) => @correct_variety(@lot_named(name), variety, edit said)
     :withdraw(name) => @withdraw(@lot_named(name), edit said)
     :restore(name) => @restore(@lot_named(name), edit said)
     :plan => said += wording.overview(@mill, planner.plan(@mill))
@@ -184,6 +185,18 @@ fn Worker.weigh(edit self, lot: Size, grams: Grams, edit said: Text) {
   @mill.weigh(lot, grams)
 
   answer = "{@mill.day.lots[lot].name} weighs {weight(grams)} (was {weight(was)})."
+  @say_amended(lot, answer, edit said)
+}
+
+fn Worker.correct_variety(edit self, lot: Size, typed: Name, edit said: Text) {
+  was = @mill.day.lots[lot].variety
+  variety = @mill.day.spelling_of(typed, corrected_lot: lot)
+  @mill.correct_variety(lot, variety)
+  @say_amended(lot, "{@mill.day.lots[lot].name} is {variety} (was {was}).", edit said)
+}
+
+// Answers a weighing or a correction. A lot that was already left keeps its reason.
+fn Worker.say_amended(edit self, lot: Size, answer: Str, edit said: Text) {
   is_left = @held[lot] is not none and @mill.now >= @mill.day.pulp_by(lot)
   if is_left { @say(edit said, answer) } else { @say_standing(lot, answer, edit said) }
 }

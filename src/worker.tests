@@ -388,3 +388,38 @@ test "a withdrawn lot isn't pulped, held or left, even if it's weighed to nothin
   expect worker.answer("weigh L1 5") == ["L1 weighs 5 kg (was 2000 kg)."]
   expect not worker.step(480, "plan").contains("L1")
 }
+
+test "a correction takes the other lots' present spelling, if they have just one" {
+  var worker = started([("java", 1), ("Java", 1), ("sl", 1), ("SL", 1), ("Old", 1)])
+  _ = worker.answer("variety L5, Típica")
+  (typed, kept) =
+    each(("JAVA", "Java"), ("java", "Java"), ("Sl", "Sl"), ("TÍPICA", "Típica"), ("old", "old"))
+  expect worker.answer("variety L1, {typed}") == ["L1 is {kept} (was java)."]
+}
+
+test "a correction that would mix a tank is refused, and one to the same variety isn't" {
+  var worker = afternoon()
+  expect worker.answer("pulped 1")[1].starts_with("PULP 262.5 kg of Ridge + 90 kg of Gate")
+
+  (before, name) = (copy worker, each("Ridge", "Gate"))
+  expect worker.answer("variety {name}, Bourbon")
+    == ["Refused: that would put two varieties in one tank."]
+  expect worker.answer("variety Gat, Bourbon") == ["Refused: there's no such lot."]
+  expect worker == before
+  expect worker.answer("variety {name}, CATURRA") == ["{name} is Caturra (was Caturra)."]
+}
+
+test "a held lot's hold is told again at each correction" {
+  var worker = afternoon()
+  for was in ["Bourbon", "Typica"] {
+    expect worker.answer("variety hollow, Typica")
+      == ["Hollow is Typica (was {was}).", "Holding 300 kg of Hollow: not enough drying space."]
+  }
+}
+
+test "a lot that was left keeps its reason when it's corrected" {
+  var worker = started([("a", 400_000), ("b", 2_000_000)])
+  _ = worker.step(40, "pulped 1") + worker.step(480)
+  expect worker.answer("variety L2, a") == ["L2 is a (was b)."]
+  expect worker.held[1] == Held { why: :drying_space, is_final: true }
+}
