@@ -131,6 +131,11 @@ test "every kind of report outlasts a power cut that comes just after it's ackno
     ("spring 121", "The spring gives 121 L", "a spring of 121 L"),
     ("lot New, a, 5, 05:00", "Added 5 kg", "a, picked Mar 02 05:00\n  added Mar 02 06:00\n"),
     ("weigh Ridge 700", "Ridge weighs 700 kg", "Ridge: 700 kg of Caturra"),
+    (
+      "variety Creek, a",
+      "Creek is a",
+      "of a, picked Mar 01 12:00\n  corrected Mar 02 06:00, was G",
+    ),
   )
   with_tool(() => {
     expect run_command("run day.json today", input: "pulped 1\npulped 2\n").exit_code == 3
@@ -323,6 +328,7 @@ test "a day whose lots have changed carries on from its original file, and from 
       `"13:00" }, { "name": "New", "variety": "a", "grams": 5000, "picked": "13:00" }`,
     ),
     ("weigh Gate 80\nweigh Gate 70", "90000", "70000"),
+    ("variety Creek, Java\nvariety Creek, Typica", "Geisha", "Typica"),
     ("withdraw Gate", "Gate", "gate"),
     ("plan", `"lots"`, `"open_until": "18:00", "lots"`),
   )
@@ -364,10 +370,30 @@ test "a folder that an older program saved carries on, and its lots can be chang
   })
 }
 
+test "a folder that an older program saved takes corrections, and keeps its shared tank unmixed" {
+  with_tool(() => {
+    write_file("today/state.json", older_state)
+    first = run_command("run day.json today", input: "variety Gate, Java\nvariety Creek, Java\n")
+    expect first.stdout.contains("Refused: that would put two varieties in one tank.")
+    expect run_command("run day.json today", input: "pulped 2\n").stdout
+      .contains("PULP 180.25 kg of Creek (Java)")
+  })
+}
+
+test "an open task is repeated with its lot's corrected variety" {
+  with_tool(() => {
+    process = start_day()
+    process.type_text("variety Ridge, Typica\n")
+    expect shown_after_power_cut(process, "Ridge is Typica")
+      .starts_with("Still open since Mar 01 14:00: PULP 400 kg of Ridge (Typica) into T1")
+  })
+}
+
 test "whatever fails, each change to a lot that was acknowledged has been saved" {
   with_tool(() => {
     var told = ""
     typed = "withdraw Creek\nlot New, a, 5, 13:00\nweigh New 6\nwithdraw Gate\nrestore Creek\n"
+      + "variety Hollow, Typica\n"
     simulate(() => {
       told = run_command("run day.json today", input: typed).stdout
     })
@@ -380,6 +406,7 @@ test "whatever fails, each change to a lot that was acknowledged has been saved"
       ("New weighs 6 kg", "New: 6 kg"),
       ("Withdrew 90 kg", "  90 kg not pulped: withdrawn"),
       ("Restored 180.25 kg", "  180.25 kg not pulped yet"),
+      ("Hollow is Typica", "Hollow: 300 kg of Typica"),
     ] {
       if told.contains(answer) { expect saved.contains(trace) }
     }

@@ -199,6 +199,7 @@ fn Farm.begin(edit self, work: Work, batch: Int, order: Str) {
   shares = read_shares(@lots, work, order)
   grams = shares.sum(share => share.grams)
   expect @coffee.get(batch) == if work is :pulp { none } else { some(shares) }
+  expect shares.all(share => order.contains(" ({@lots[share.lot].variety}) "))
   @coffee[batch] = shares
   if work is :spread {
     expect @spread(order) == grams
@@ -258,7 +259,11 @@ fn Farm.finish(edit self) -> Int {
   expect shares.sum(share => share.grams) <= mill.day.beds.sum(bed => bed.grams)
   expect mill.unpulped == List.filled_by(@lots.size, lot => @rest_of(lot))
   for lot in @lots {
-    expect record.text(@worker).contains("{lot.name}: {weight(lot.grams)} of")
+    expect record.text(@worker).contains("{lot.name}: {weight(lot.grams)} of {lot.variety},")
+  }
+
+  for _, batch in @coffee {
+    expect Set.of(batch.map(share => @lots[share.lot].variety)).size == 1
   }
 
   // Each lot that's left has a reason.
@@ -339,6 +344,7 @@ test "whatever goes wrong, every task can be done and the record is true" (
 type News =
   | arrives(size: Few, picked: Few, is_geisha: Bool)
   | weighs(lot: Few, size: Few)
+  | corrected(lot: Few, is_geisha: Bool)
   | withdrawn(lot: Few, is_withdrawn: Bool)
   | mishap(Mishap)
 
@@ -365,6 +371,19 @@ fn Farm.tell(edit self, news: News) {
       line = "weigh l{lot} {grams / 1000}"
       if grams < @lots[lot].grams - @rest_of(lot) { return @expect_refusal(line) }
       @lots[lot].grams = grams
+      @step(line)
+    }
+    :corrected(number, is_geisha) => {
+      (lot, variety) = (number % @lots.size, if is_geisha { "Geisha" } else { "Caturra" })
+      line = "variety l{lot}, {variety}"
+      companions = @coffee.values()
+        .filter(shares => shares.any(share => share.lot == lot))
+        .flat_map(shares => shares.filter(share => share.lot != lot))
+      if companions.any(share => @lots[share.lot].variety != variety) {
+        return @expect_refusal(line)
+      }
+
+      @lots[lot].variety = variety
       @step(line)
     }
     :withdrawn(number, is_withdrawn) => {

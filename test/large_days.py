@@ -90,3 +90,7 @@ changes = ["weigh new {} 50.001", "withdraw new {}", "restore new {}"]
 shown = type_all(added + [change.format(i) for change in changes for i in range(0, 200, 10)])
 assert shown.count("\n  added ") == 200 and shown.count(": 50.001 kg of ") == 20
 assert shown.count("Restored") == 20 and "withdrawn" not in shown
+
+write_day(weights(2000), [2_000_000] * 300, 20_000, 5000, 60_000_000)
+shown = type_all([f"variety l{i}, v3" for i in range(1999, 1994, -1)])
+assert shown.count(" is V3 (was V") == 5 and shown.count("\n  corrected ") == 5
