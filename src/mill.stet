@@ -253,6 +253,17 @@ pub fn Mill.weigh(edit self, lot: Size, grams: Grams) {
 // tank stays mixed, so a batch counts even after it has been washed out.
 pub fn Mill.correct_variety(edit self, lot: Size, variety: Name) {
   require lot < @day.lots.size
+  claim fails == has_met_other_variety(old self, lot, variety)
+  claim if fails { identical(self, old self) } else { @day.lots[lot].variety == variety }
+
+  // It's kept for the record, and no other lot changes. Nor does any weight, batch or withdrawal.
+  claim if succeeds {
+    before = old @day.lots[lot]
+    corrections = before.corrections + [Correction { at: @now, was: before.variety }]
+    @day.lots == (old @day.lots).with_item_at(lot, Lot { ..before, variety, corrections })
+  }
+
+  claim @batches == old @batches and @unpulped == old @unpulped
 
   was = copy @day.lots[lot].variety
   if variety != was and @batches.any(batch => batch.load.is_shared_by(lot)) {
@@ -261,6 +272,15 @@ pub fn Mill.correct_variety(edit self, lot: Size, variety: Name) {
 
   @day.lots[lot].variety = variety
   @day.lots[lot].corrections.push(Correction { at: @now, was })
+}
+
+// Whether a batch has some of this lot, and some of another that isn't of this variety.
+spec fn has_met_other_variety(mill: Mill, lot: Int, variety: Name) -> Bool {
+  any batch in mill.batches {
+    batch.load.portions.any(own => own.lot == lot) and any other in batch.load.portions {
+      other.lot != lot and mill.day.lots.get(other.lot)?.variety != variety
+    }
+  }
 }
 
 // Withdraws the rest of a lot, or restores it.
