@@ -3,8 +3,8 @@
 Moves a day's coffee lots through pulping, fermentation and washing to the drying beds. It admits a
 lot only when the plan has water and drying space for all of it, divides large lots among tanks,
 gives the crew their tasks, and revises the washing turns when the spring runs low. Lots can be
-added, weighed and withdrawn as the day runs. The record traces each lot, and shows any overlong
-fermentation.
+added, weighed, corrected and withdrawn as the day runs. The record traces each lot, and shows any
+overlong fermentation.
 
 ## Running it
 
@@ -34,6 +34,7 @@ start, and the record understates the fermentation by that much.
 | `spring 60` | say how many litres an hour the spring gives now |
 | `lot Top Field, Caturra, 85.5, 11:30` | add a lot, by its name, variety, kilograms and time of picking. A time alone is when the clocks last showed it. With a date, as in `2027-01-06 17:00`, it may be in the future |
 | `weigh Ridge 640` | set a lot's whole weight in kilograms, to at most three decimals, including what's already in batches |
+| `variety Gate, Bourbon` | correct a whole lot's variety, including what's already in batches. It can't be changed once the lot has been sent to a tank with another, since varieties never share one |
 | `withdraw Gate`, `restore Gate` | take the rest of a lot out of the plan, since it was sold or never came, or bring it back |
 | `plan` | see the current plan |
 | `at 14:40` | move the clock on, in a rehearsal |
@@ -70,8 +71,12 @@ Proved:
 - The mill accepts a weighing just when it's no less than has been issued, and no weighing changes a
   batch or restores a lot. It withdraws or restores a lot just when that has a rest and hasn't
   reached its limit. A refusal changes nothing. Finding the lot that the crew named is only tested.
-- The mill never drops a lot, or changes its name, variety or time of picking. Whatever is added,
-  weighed or withdrawn, the day that it compares with the file stays the same.
+- The mill refuses a correction just when the lot is in a batch with a lot of another variety than
+  the new one, and then nothing changes. Otherwise it sets that lot's variety and keeps the old one
+  for the record. No correction changes a weight, a batch or another lot, or restores a lot.
+- The mill never drops a lot, or changes its name or time of picking, and it only changes a variety
+  by a correction that it keeps. Whatever is added, weighed, corrected or withdrawn, the day that it
+  compares with the file stays the same.
 - A batch's shares of the beds add up to the batch, and all the batches together give no bed more
   than it holds.
 - The mill accepts a confirmation just when that task was open at that time. One that it refuses
@@ -111,7 +116,7 @@ Only tested, much of it on generated days whose model crew goes by the printed o
 - That the orders name the right coffee, tanks, beds and litres.
 - That the record shows every overlong fermentation, and gives a reason for each lot that's left.
 - Which new lots are refused, how a typed variety is spelled, and what the crew is told and the
-  record shows of a lot that's added, weighed, withdrawn or restored.
+  record shows of a lot that's added, weighed, corrected, withdrawn or restored.
 - That a day lasts until `open_until`, and that folders from before lots could change still work.
 - The reading of the day's file and the crew's lines and dates, the washing turns and the warnings.
 - That nothing the crew was told is lost in a kill, a power cut or a failing disk.
