@@ -63,45 +63,52 @@ Copy [examples/day.json](examples/day.json). Every weight is in grams of picked 
 
 ## What's proved, and what isn't
 
-Proved:
-- No planned load mixes two varieties. That its tank is empty is checked as it's pulped.
-- In every plan, a lot's portions add up to exactly what's left of it, or else the lot is held and
-  has none. A withdrawn lot is neither planned nor held. Through the day, a lot's batches and what
-  hasn't been pulped add up to its latest weight.
-- The mill accepts a weighing just when it's no less than has been issued, and no weighing changes a
-  batch or restores a lot. It withdraws or restores a lot just when that has a rest and hasn't
-  reached its limit. A refusal changes nothing. Finding the lot that the crew named is only tested.
-- The mill refuses a correction just when the lot is in a batch with a lot of another variety than
-  the new one, and then nothing changes. Otherwise it sets that lot's variety and keeps the old one
-  for the record. No correction changes a weight, a batch or another lot, or restores a lot.
-- The mill never drops a lot, or changes its name or time of picking, and it only changes a variety
-  by a correction that it keeps. Whatever is added, weighed, corrected or withdrawn, the day that it
-  compares with the file stays the same.
-- A batch's shares of the beds add up to the batch, and all the batches together give no bed more
-  than it holds.
-- The mill accepts a confirmation just when that task was open at that time. One that it refuses
-  changes nothing, and it never withdraws a task or changes a confirmed time. A time that's typed
-  without a date is never put on the wrong one of the days that the task was open.
-- Whenever the worker changes more than the time and the spring's inflow, it has something to say,
-  and `run` prints nothing until that state has been saved, in a form that reads back the same. A
-  saved day that can't be read is never replaced by a new one. The proof stops at the call that
-  saves the file, so what the disk keeps is only tested.
-- The planner's list of lots has the begun ones first, and is otherwise in order of picking. That
-  the plan follows that list is only tested.
+The rules below go by what the day file and the crew say. The proofs don't cover reading those,
+finding the lot that the crew named, or the wording of what's printed. Those are only tested.
 
-Checked on every pulping or washing, where the worker would stop before it issued a bad task. It's
-proved that nothing which breaks these rules gets past the checks:
-- The current plan has water and drying space for all that's left of each lot being pulped, on top
-  of the coffee in the tanks, whether or not the lot was added, reweighed or restored.
-  [src/coverage.stet](src/coverage.stet) spells that out:
-  - Followed minute by minute, the reservoir holds each planned task's water when that task starts.
-    This supposes that the worker's level and flow are right, and that tasks keep to their times.
+Proved:
+- No planned load mixes two varieties.
+- In every plan, a lot's portions add up to exactly what's left of it, or else the lot is held and
+  has none. A withdrawn lot is neither planned nor held.
+- All day, a lot's batches and what hasn't been pulped add up to its latest weight.
+- A weighing is refused just when it's less than has gone to the pulper. It changes no batch, and
+  doesn't bring the lot back if it's withdrawn.
+- A lot can be withdrawn or restored just when some of it is unpulped, and its limit for pulping
+  hasn't come.
+- A correction is refused just when the lot has been sent to a tank with another that isn't of the new
+  variety. Otherwise it sets the lot's variety and keeps the old one for the record. It changes no
+  weight, batch or other lot, and doesn't bring back a withdrawn lot.
+- No lot is dropped, and its name and time of picking never change. Its variety only changes by a
+  correction that's kept.
+- A batch's shares of the beds add up to the batch, and no bed is given more than it holds.
+- A confirmation is only accepted for a task that's still open, with a time between its issue and
+  now. A time without a date is never put on the wrong one of the days that the task was open. No
+  task is taken back, and no confirmed time changes.
+- A refused weighing, correction, withdrawal, restoring or confirmation changes nothing.
+- `run` saves each change before it tells the crew, in a form that reads back the same. If it can't
+  read the saved day as it starts, it doesn't begin a new one in its place. The proof stops at the
+  call that saves the file, and doesn't cover a folder that's moved or replaced while `run` is using
+  it. Don't do that: the worker saves over whichever day then has that folder's name.
+- The planner lists the begun lots first, and otherwise goes by time of picking. That the plan
+  follows that list is only tested.
+
+Checked before each pulping, where the worker would stop before it issued a bad task. It's proved
+that nothing which breaks these rules gets past the checks:
+- The batch is of one variety, fits an empty tank, fits on the beds, and has nothing of a withdrawn
+  lot.
+- The plan at that moment has water and drying space for all that's left of each lot being pulped, on
+  top of the coffee in the tanks. That includes lots that were added, reweighed or restored. It
+  supposes that the worker's water level and flow are right, and that tasks keep to their times, so
+  a failing spring or a late crew can still make a batch overlong. In that plan
+  ([src/coverage.stet](src/coverage.stet) spells it out):
+  - The reservoir holds each task's water when that task starts.
   - Neither machine is hurried, or is given two loads at once.
   - Each new batch's washing lies between the limits on fermentation. A batch that's already in a
-    tank is only planned to be overlong if the washer has no room for it sooner.
-- Nothing of a lot is pulped while it's withdrawn.
-- A batch is of one variety, fits an empty tank and fits on the beds, and isn't washed before the
-  shortest fermentation. A saved day is checked for these as it's read.
+    tank is only overlong if the washer is too booked up to take it sooner.
+
+Checked in the same way before each washing: the shortest fermentation has passed since the confirmed
+time of pulping. A saved day is checked as it's read for weights that don't add up, mixed or
+overfilled tanks, overfilled beds and early washings.
 
 Only tested, much of it on generated days whose model crew goes by the printed orders alone:
 - That the planner admits lots that fit, and never trips those checks.
@@ -117,8 +124,11 @@ Only tested, much of it on generated days whose model crew goes by the printed o
 - That the record shows every overlong fermentation, and gives a reason for each lot that's left.
 - Which new lots are refused, how a typed variety is spelled, and what the crew is told and the
   record shows of a lot that's added, weighed, corrected, withdrawn or restored.
-- That a day lasts until `open_until`, and that folders from before lots could change still work.
+- That a day lasts until `open_until`.
+- That a stopped day carries on from its original file after its lots have changed, and that folders
+  saved by older versions still work.
 - The reading of the day's file and the crew's lines and dates, the washing turns and the warnings.
 - That nothing the crew was told is lost in a kill, a power cut or a failing disk.
 
-[NOTES.md](NOTES.md) has the open questions and the finer rules.
+[NOTES.md](NOTES.md) has the open questions and the finer rules, and [REVIEWS.md](REVIEWS.md) has what
+reviews have found.
