@@ -1,7 +1,7 @@
 # Notes
 
 ## Open questions
-- **What should happen when a lot that has shared a tank turns out to be another variety?** The ticket has a correction cover what's been pulped, but the record would then show two varieties in one tank, against rule 1. So it's refused, even after the tank is washed out, and the lot keeps its old label. That also holds if every lot in the tank was mislabelled alike, since they're corrected one at a time. Should the crew be able to correct them together, or to mark a batch as mixed?
+None.
 
 ## Rules that must always hold
 1. Lots of different varieties never share a tank, and no correction makes it so afterwards.
@@ -36,7 +36,7 @@
 - A typed variety takes the spelling of the other lots' present varieties, if just one spelling matches it, ignoring case. That's so even if it's typed just as the lot already has it. A typed variety, and an added lot's name, can't have a comma.
 - A weighing sets a lot's whole weight, and is refused below what has been issued. It doesn't bring back a withdrawn lot. The record lists every weighing, even one that changed nothing.
 - A correction sets the variety of a whole lot, including what has been pulped, at any time until the day ends. It doesn't bring back a withdrawn lot. The record lists every correction, oldest first and below the weighings, even one that changed nothing. A time of picking can't be corrected.
-- Once a lot's pulping has been issued together with another's, a correction that would change its variety is refused. Sharing that's only planned is no bar.
+- Once a lot's pulping has been issued together with another's, a correction that would change its variety is refused, even after the tank is washed out. Lots aren't corrected together, and no batch is marked as mixed. Sharing that's only planned is no bar.
 - A withdrawn rest isn't planned, held or left. Withdrawing and restoring can be repeated, but are refused for a lot that has no rest or has reached its limit.
 - After adding, weighing, correcting or restoring, the crew is told that lot's pulping turn, or its hold with the present reason, before any news of other lots. Nothing is added for a lot that's withdrawn or has no rest. A lot that was already left keeps its reason and gets no line, even if it's weighed down to nothing and up again.
 - To keep the arithmetic exact, a weight is at most a million tonnes, a volume a billion litres, a machine's use of water a million litres a tonne, and a timing limit 30 days. A typed weight beyond that, or a picking some 7,500 years off, isn't understood.
