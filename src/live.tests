@@ -1,8 +1,9 @@
 // These tests run the real main on a simulated machine, whose clock starts at 09:00 on March 1.
+import io
 import tasks
 import server/scenarios {
-  CommandResult, HostProcess, becomes_true, move_clock, power_loss, read_file, run_command,
-  set_disk_fault, start_command, wait, write_file,
+  CommandResult, HostProcess, becomes_true, main_host, move_clock, power_loss, read_file,
+  run_command, set_disk_fault, start_command, wait, write_file,
 }
 import ./main
 import ./samples { example_file, file_open_until }
@@ -219,6 +220,23 @@ test "of two workers started at once one runs, and the record can be read beside
     )
     expect read.exit_code == 0 and read.stdout.contains("400 kg in batch 1")
   }))
+}
+
+test "a worker whose folder is renamed doesn't save over the day that takes its name" {
+  with_tool(() => {
+    write_file("other.json", day_file.replace("Ridge", "Upper"))
+    first = start_day()
+    main_host().run_function(() => io.rename("today", "yesterday"))
+    second = start_command("run other.json today")
+    second.type_text("variety Gate, Bourbon\n")
+    expect says(second, "Gate is Bourbon")
+
+    first.type_text("pulped 1\n")
+    expect says(first, "Batch 1 was pulped")
+    power_loss()
+    expect run_command("record today").stdout.contains("Gate: 90 kg of Bourbon")
+    expect run_command("record yesterday").stdout.contains("still in the tank")
+  })
 }
 
 test "a clock that's behind is pointed out" {
