@@ -1,5 +1,6 @@
 // These tests run the real main on a simulated machine, whose clock starts at 09:00 on March 1.
 import io
+import sim
 import tasks
 import server/scenarios {
   CommandResult, HostProcess, becomes_true, main_host, move_clock, power_loss, read_file,
@@ -236,6 +237,61 @@ test "a worker whose folder is renamed doesn't save over the day that takes its 
     power_loss()
     expect run_command("record today").stdout.contains("Gate: 90 kg of Bourbon")
     expect run_command("record yesterday").stdout.contains("still in the tank")
+  })
+}
+
+type Swap = for_new_day | for_copy | for_copy_and_removed
+
+// Moves today/ to moved/, and runs a second worker under the old name. Returns what that one saved.
+fn swap_folder(swap: Swap) -> Text? {
+  main_host().run_function(() => {
+    io.rename("today", "moved")
+    if swap is not :for_new_day {
+      io.make_folders("today")
+      io.copy_file("moved/state.json", "today/state.json")
+    }
+
+    if swap is :for_copy_and_removed { io.remove_tree("moved") }
+  })
+
+  file = if swap is :for_new_day { "other.json" } else { "day.json" }
+  expect run_command("run {file} today", input: "variety Creek, Java\n").stdout
+    .contains("Creek is Java")
+  read_file("today/state.json")
+}
+
+test "whenever a worker's folder is swapped for another, neither loses what it acknowledged" {
+  (swap, operation) = (each(Swap.all), each(1..=60))
+  with_tool(() => {
+    write_file("other.json", day_file.replace("Ridge", "Upper"))
+    expect run_command("run day.json today").exit_code == 3
+    (first, swapped) = sim.pause_at_file_operation(
+      operation,
+      1m,
+      () => run_command("run day.json today", input: "weigh Gate 80\n"),
+      _ => swap_folder(swap),
+    )
+
+    if operation == 60 { expect swapped is none }  // So no operation was left out.
+    saved_by_second = swapped else return
+    power_loss()
+    today = run_command("record today").stdout
+    expect today.contains("Creek: 180.25 kg of Java")
+
+    // A worker that had yet to open its folder starts on the new one, or is refused it.
+    if first.stdout.contains("Creek (Java)") {
+      expect today.contains("Gate: 80 kg")
+      return
+    }
+
+    expect read_file("today/state.json") == saved_by_second
+    if first.stdout == "" and first.exit_code == 2 { return }
+    if swap is :for_copy_and_removed {
+      expect first.exit_code == 1 or first.stdout.contains("Gate weighs 80 kg")
+      if first.stdout.contains("Gate weighs 80 kg") { expect today.contains("Gate: 80 kg") }
+    } else {
+      expect first.exit_code == 3 and run_command("record moved").stdout.contains("Gate: 80 kg")
+    }
   })
 }
 
