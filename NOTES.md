@@ -9,7 +9,7 @@ None.
 3. The gram weights of a lot's portions and its rest always add up to its latest weight, and no weighing changes an issued batch. A correction changes no weight, and no issued batch's tank or confirmed times.
 4. No tank is filled beyond its size, or filled again before it has been washed out.
 5. Coffee isn't sent to be washed before the farmer's shortest fermentation, and the record shows every fermentation that ran past the longest.
-6. No task that was issued, and no confirmation, lot, weight, correction, withdrawal or restoring that was acknowledged, is forgotten after a power cut.
+6. No task that was issued, and no confirmation, lot, weight, correction, withdrawal or restoring that was acknowledged, is forgotten after a power cut, or because another worker's folder was moved.
 
 ## Other rules
 - Time goes in whole minutes, and the seconds of a typed time are dropped. A task's minutes and litres are rounded up. A task can be issued at any hour.

@@ -21,6 +21,14 @@ pulper, the washer and the beds each have work in hand. It saves the day in the 
 says anything, so after Ctrl-C or a power cut, the same command carries on. Leave the day's
 file as it was, since the folder keeps the crew's changes to the lots.
 
+A worker stays with its folder if that's renamed or moved, and leaves alone whatever takes the old
+name, even a copy. Restart it with the folder's new name. If its folder is removed, it stops with
+exit code 1 as soon as it has anything to say, and acknowledges nothing more. Two limits remain:
+- A copy has only what was saved before it was made. Moving a folder to another disk is a copy and a
+  removal, so stop the worker first.
+- The worker goes by the folder, and not by what's in it. A state.json that's put into a running
+  worker's folder is saved over.
+
 The computer's clock is trusted. If it jumps ahead, washing is issued early and lots are left for
 good. If it's set back, the mill's time stands still until it catches up, with a warning only at a
 start, and the record understates the fermentation by that much.
@@ -87,8 +95,8 @@ Proved:
 - A refused weighing, correction, withdrawal, restoring or confirmation changes nothing.
 - `run` saves each change before it tells the crew, in a form that reads back the same. If it can't
   read the saved day as it starts, it doesn't begin a new one in its place. The proof stops at the
-  call that saves the file, and doesn't cover a folder that's moved or replaced while `run` is using
-  it. Don't do that: the worker saves over whichever day then has that folder's name.
+  call that saves the file.
+- `run` opens its folder once, and only reads and saves the day in the folder that it has locked.
 - The planner lists the begun lots first, and otherwise goes by time of picking. That the plan
   follows that list is only tested.
 
@@ -128,7 +136,8 @@ Only tested, much of it on generated days whose model crew goes by the printed o
 - That a stopped day carries on from its original file after its lots have changed, and that folders
   saved by older versions still work.
 - The reading of the day's file and the crew's lines and dates, the washing turns and the warnings.
-- That nothing the crew was told is lost in a kill, a power cut or a failing disk.
+- That nothing the crew was told is lost in a kill, a power cut or a failing disk, or when another
+  worker's folder is moved.
 
 [NOTES.md](NOTES.md) has the open questions and the finer rules, and [REVIEWS.md](REVIEWS.md) has what
 reviews have found.

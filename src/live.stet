@@ -22,23 +22,32 @@ spec fn is_all_saved() -> Bool {
   after Worker.step returned said { said.is_empty() or store.save returned _ }
 }
 
+spec fn is_locked(folder: io.Folder) -> Bool {
+  last io.Folder.lock(locked) returned _ and identical(locked, folder)
+}
+
 // Starts the day, or carries on with it. Returns whether it was finished before the input ended.
-pub fn run(take day: Day, folder: Path) -> Bool {
+pub fn run(take day: Day, path: Path) -> Bool {
   // Nothing is printed until the state that the latest step left has been saved in the folder.
   claim before io.write_stdout(_) { is_all_saved() }
-  claim before store.save(place, saved) {
-    identical(place, folder) and last Worker.step(stepped) returned _ and identical(saved, stepped)
+  claim before store.save(_, saved) {
+    last Worker.step(stepped) returned _ and identical(saved, stepped)
   }
+
+  // The path is only followed once, and the day is read from and saved in the folder that's locked.
+  claim io.Folder.open_or_create.calls.size <= 1
+  claim before store.load(place) { is_locked(place) }
+  claim before store.save(place, _) { is_locked(place) }
 
   // A day is only started afresh if none was saved.
   claim before Worker.new(_, _) { last store.load returned none }
 
   // There's no other way to speak, or to change the saved day.
   claim never uses Stdout except [io.write_stdout]
-  claim never uses files except [files.read, io.make_folders, io.lock, store.save]
+  claim never uses files except [files.read, io.Folder.open_or_create, io.Folder.lock, store.save]
 
-  io.make_folders(folder)
-  _lock = io.lock("{folder}/", 0s) catch io.Error { reason: :busy, .. } { fail CannotRun.in_use }
+  folder = io.Folder.open_or_create(path)
+  _lock = folder.lock(0s) catch io.Error { reason: :busy, .. } { fail CannotRun.in_use }
 
   var state = open(day, folder), input = io.stdin()
   while not state.is_finished() {
@@ -58,7 +67,7 @@ pub fn run(take day: Day, folder: Path) -> Bool {
   true
 }
 
-fn open(take day: Day, folder: Path) -> Worker {
+fn open(take day: Day, folder: io.Folder) -> Worker {
   now = this_minute()
   saved = store.load(folder)
   if saved is some(earlier) {
@@ -75,8 +84,8 @@ fn open(take day: Day, folder: Path) -> Worker {
 }
 
 // Nothing is said until it's saved, so a restart never takes back a task or an acknowledgement.
-fn publish(folder: Path, state: Worker, said: Str) {
-  claim before io.write_stdout(_) { io.save returned _ }
+fn publish(folder: io.Folder, state: Worker, said: Str) {
+  claim before io.write_stdout(_) { io.Folder.save returned _ }
 
   store.save(folder, state)
   io.write_stdout(said)

@@ -11,6 +11,7 @@ import ./record
 import ./rehearsal
 import ./store
 import ./wording
+import ./worker { Worker }
 
 // Moves a day's coffee lots through pulping, fermentation and washing.
 type Command =
@@ -28,6 +29,14 @@ fn read_day(file: cli.File) -> Day {
   day_file.parse(source) catch e { fail BadInput { message: "{file}: {e.reason}" } }
 }
 
+fn saved_day(folder: cli.File) -> Worker? {
+  opened = io.Folder.open_to_read(folder.path()) catch io.Error { reason: :missing, .. } {
+    return none
+  }
+
+  store.load(opened)
+}
+
 fn carry_out(command: Command) -> u8 {
   match command {
     :plan(file) => {
@@ -42,7 +51,7 @@ fn carry_out(command: Command) -> u8 {
       return io.report(3, "wetmill: the input ended before the day did. Run it again to carry on")
     }
     :record(folder) => {
-      state = store.load(folder.path()) else fail BadInput { message: "{folder}: no day is there" }
+      state = saved_day(folder) else fail BadInput { message: "{folder}: no day is there" }
       io.write_stdout(record.text(state.as_of(live.this_minute())))
     }
   }

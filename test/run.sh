@@ -66,3 +66,31 @@ expect_text out 'Still open since'
 expect_text out 'Final record'
 expect_text out 'Overlong fermentation: none'
 expect_text out '300 kg not pulped: past the limit for pulping'
+
+# A worker's folder is renamed, and a copy takes its name. Then its own is removed.
+mkfifo moving_crew
+: > moving
+"$PROGRAM" run day.json named < moving_crew > moving 2> moving_err &
+worker=$!
+exec 4> moving_crew
+wait_for_text moving 'Then type: pulped 1'
+mv named moved
+cp -R moved named
+echo 'variety Creek, Java' > correction
+expect_exit 3 "$PROGRAM" run day.json named < correction
+cp named/state.json second_day
+
+echo 'pulped 1' >&4
+wait_for_text moving 'Then type: pulped 2'
+expect_exit 0 "$PROGRAM" record moved
+expect_text out 'in batch 2'
+
+rm -r moved
+echo 'pulped 2' >&4
+exec 4>&-
+code=0
+wait "$worker" || code=$?
+[ "$code" = 1 ]
+expect_text moving_err 'wetmill: '
+if grep 'Batch 2 was pulped' moving; then exit 1; fi
+cmp named/state.json second_day
