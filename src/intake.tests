@@ -1,16 +1,9 @@
 // Rehearsals in which the crew changes the day's lots, through the real main.
-import server/scenarios { run_command }
-import ./main
+import server/scenarios
 import ./samples { example_file, file_open_until, file_with }
+import ./transcripts { expect_rehearsal }
 
 with scenarios
-
-fn expect_rehearsal(day: [u8], typed: Str, shown: Str, exit_code: u8) {
-  scenarios.run(main.main, autostart: false, files: [("day.json", day)], () => {
-    result = run_command("rehearse day.json", input: typed)
-    expect result.stdout == shown and result.exit_code == exit_code
-  })
-}
 
 test "a day that opens with no lots takes one in, and sees it to the beds" {
   typed = """

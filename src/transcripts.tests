@@ -1,0 +1,10 @@
+// Compares all that the real main prints in a rehearsal.
+import server/scenarios { run_command }
+import ./main
+
+pub fn expect_rehearsal(day: [u8], typed: Str, shown: Str, exit_code: u8) {
+  scenarios.run(main.main, autostart: false, files: [("day.json", day)], () => {
+    result = run_command("rehearse day.json", input: typed)
+    expect result.stdout == shown and result.exit_code == exit_code
+  })
+}
