@@ -6,6 +6,8 @@ import ./mill { Work }
 import ./planner
 import ./record
 import ./units { Grams, length, weight }
+import ./washing
+import ./wording
 import ./worker { Worker }
 
 type Few = Int where 0 <= it <= 9
@@ -70,6 +72,7 @@ type Farm {
   jobs: List<Job> = [],
   pulped_at: Map<Int, Int> = Map(),
   washed_at: Map<Int, Int> = Map(),
+  turns: Map<Int, Text> = Map(),  // as they were last told
   coffee: Map<Int, List<Share>> = Map(),
   batch_in: Map<Text, Int> = Map(),  // for each tank that isn't empty
   on_beds: Map<Text, Int> = Map(),
@@ -104,6 +107,8 @@ fn Farm.cut_power(edit self) {
 }
 
 fn Farm.follow(edit self, said: Str) {
+  for line in said.lines() { @note_turn(line) }
+  @check_turns()
   if said.is_empty() { return }
   @saved = json.encode(@worker)
   @check_overlong_in_record()
@@ -114,6 +119,48 @@ fn Farm.follow(edit self, said: Str) {
     (word, some(number)) = reply.cut(' ') else panic("a reply has two words")
     work = Work.all.first_where(each => each.confirmation == word) else panic("it names a task")
     @begin(work, number.to_int() else panic("it has a number"), order)
+  }
+}
+
+// Only a start shows this crew the plan, whose rows read as in "1  T0  done  Jan 01 00:30  2 kg …".
+fn Farm.note_turn(edit self, line: Str) {
+  cells = line.split_text("  ").map(cell => cell.trim()).filter(cell => not cell.is_empty())
+  (batch, turn) = if cells is [number, _, "done", shown, _] {
+    (number, shown)
+  } else if line.cut_text(" Its washing turn: ") is (done, some(shown)) {
+    (text_between(done, "] Batch ", " "), shown.trim_suffix("."))
+  } else if line.contains("] Revised washing turn") {
+    (text_between(line, "for batch ", ":"), text_between(line, ": ", " (was "))
+  } else {
+    return
+  }
+
+  @turns[batch.to_int() else panic("it's a batch")] = turn
+}
+
+fn text_between(text: Str, from: Str, to: Str) -> Str {
+  (text.cut_text(from).1 else panic("it's there")).cut_text(to).0
+}
+
+// Reads when a turn such as "Jan 02 03:10, overlong by 5m" starts. It's none if there's no water.
+fn read_start(turn: Str) -> Int? {
+  [month, day, clock] = turn.cut(',').0.words().list() else return none
+  (hour, minute) = clock.cut(':')
+  days = (try ["Jan", "Feb"].find(month)) * 31 + (try day.to_int()) - 1
+  (days * 24 + (try hour.to_int())) * 60 + (try (try minute).to_int())
+}
+
+// In every minute, the crew knows each waiting batch's turn to within an hour, and whether it's in
+// time.
+fn Farm.check_turns(self) {
+  for turn in washing.rota(@worker.mill).turns {
+    if not @pulped_at.has(turn.batch + 1) { continue }
+    told = @turns.get(turn.batch + 1) else panic("it was given a turn")
+    expect told.contains("overlong") == wording.turn(@worker.mill, turn).contains("overlong")
+    match turn.slot {
+      some(slot) => expect read_start(told) is some(start) and (slot.start - start).abs() < 60
+      none => expect told == "no water in sight"
+    }
   }
 }
 
