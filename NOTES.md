@@ -10,6 +10,7 @@ None.
 4. No tank is filled beyond its size, or filled again before it has been washed out.
 5. Coffee isn't sent to be washed before the farmer's shortest fermentation, and the record shows every fermentation that ran past the longest.
 6. No task that was issued, and no confirmation, lot, weight, correction, withdrawal or restoring that was acknowledged, is forgotten after a power cut, or because another worker's folder was moved.
+7. From its confirmed pulping until its washing is ordered, no batch's turn becomes overlong, or moves an hour, without the crew being told.
 
 ## Other rules
 - Time goes in whole minutes, and the seconds of a typed time are dropped. A task's minutes and litres are rounded up. A task can be issued at any hour.
@@ -25,6 +26,8 @@ None.
 - A task's water has to be in the reservoir when it's issued, and is subtracted once it's confirmed, as of the time that it ended. So a `water` reading is taken to include the water of each unconfirmed task, unless that task is then confirmed with a time before the reading.
 - Water only counts if it comes in time to wash a new batch between the limits on fermentation. A batch that's overlong only because the crew is late, or the washer is taken, doesn't stop the pulping.
 - Batches are washed oldest first. One that will be overlong anyway gives way to those that can be saved, if that leaves fewer unwashed, or else fewer overlong minutes in all.
+- A `water` or `spring` line revises every turn that it moves, and a confirmation revises the other batches' turns that it changes between timely, overlong and without water in sight. These revisions come before any orders, and `was` is the turn just before that line. Those that go by the turn last told come last, in batch order.
+- `Its washing turn`, every revision and the plan that's shown at a start count as telling a turn. A typed `plan` doesn't.
 - While a batch in a tank has no water in sight, or will be overlong for want of it, nothing more is pulped, not even the rest of a divided lot. That includes a batch that's made later by another's wait for water. Water more than 30 days off isn't in sight.
 - An issued task is never withdrawn, and a confirmation can't be taken back. An overdue one gets a reminder every 30 minutes.
 - The day ends when any `open_until` has come, every batch is spread, and every lot has been pulped, is withdrawn or has passed its limit for pulping. Lots can be added until then. So withdrawing the last lot, or weighing it down to nothing, may end the day at once.

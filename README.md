@@ -35,6 +35,11 @@ start, and the record understates the fermentation by that much.
 
     [Jan 06 14:00] PULP 400 kg of Ridge (Caturra) into T1, using 400 L. Then type: pulped 1
 
+A batch is given its washing turn when its pulping is confirmed. Until its washing is ordered, a
+`Revised washing turn` line comes as soon as that turn starts an hour or more from the one last told,
+or changes between timely, overlong and without water in sight, whatever the cause. After a restart,
+read the turns from the plan that it shows.
+
 | Type | To |
 |-|-|
 | `pulped 1`, `washed 1`, `spread 1` | confirm a batch's task. Add a time, as in `pulped 1 14:35`, if it was done earlier. Once the task is a day old, a time needs its date: `pulped 1 2027-01-06 14:35` |
@@ -97,6 +102,10 @@ Proved:
   read the saved day as it starts, it doesn't begin a new one in its place. The proof stops at the
   call that saves the file.
 - `run` opens its folder once, and only reads and saves the day in the folder that it has locked.
+- Each batch that awaits washing has just one turn. After every minute and every line, a fermenting
+  batch's turn starts less than an hour from the one that the worker has noted as told, and agrees
+  with it on being timely, overlong or without water. That the noted one is the last that was
+  printed is only tested.
 - The planner lists the begun lots first, and otherwise goes by time of picking. That the plan
   follows that list is only tested.
 

@@ -53,6 +53,7 @@ spec fn is_unmixed(day: Day, load: Load) -> Bool {
 }
 
 pub fn plan(mill: Mill) -> Plan {
+  claim result.turns == washing.rota(mill).turns
   claim every run in result.runs { is_unmixed(mill.day, run.load) }
 
   // The portions that a lot is divided into add up to all that's left of it, unless it's held.

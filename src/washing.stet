@@ -1,5 +1,5 @@
 // Gives each batch that's waiting in a tank its turn at the washer.
-import ./mill { Mill }
+import ./mill { Batch, Mill }
 import ./timetable { Slot, Timetable, expected_end }
 import ./units { minutes_per_day }
 
@@ -12,6 +12,20 @@ pub data Turn { batch: Size, limit: Int, slot: Slot? }
 
 pub fn Turn.minutes_over(self) -> Int? { max((try @slot).end - @limit, 0) }
 
+// Whether both are timely, both overlong, or both without water in sight.
+pub fn Turn.is_as_timely_as(self, other: Turn) -> Bool {
+  @minutes_over()?.sign() == other.minutes_over()?.sign()
+}
+
+// Whether they're as timely as each other, and start less than an hour apart.
+pub fn Turn.is_near(self, other: Turn) -> Bool {
+  if (@slot, other.slot) is (some(own), some(theirs)) and (own.start - theirs.start).abs() >= 60 {
+    return false
+  }
+
+  @is_as_timely_as(other)
+}
+
 pub data Rota {
   turns: List<Turn> = [],
   timetable: Timetable,
@@ -21,7 +35,16 @@ pub data Rota {
 
 data Waiting { batch: Size, grams: Int, ready: Int, limit: Int }
 
+// One for a batch that has yet to be sent to the washer, and none for any other.
+spec fn turns_owed(batches: [Batch], index: Int) -> Int {
+  if batches.get(index)?.stage is some(:pulping(_) | :fermenting(_)) { 1 } else { 0 }
+}
+
 pub fn rota(mill: Mill) -> Rota {
+  claim every batch: Int {
+    result.turns.count(turn => turn.batch == batch) == turns_owed(mill.batches, batch)
+  }
+
   (queue, under_way) = (waiting_batches(mill), Timetable.new(mill))
   var best = least_harmful(queue, under_way)
 
@@ -49,9 +72,17 @@ fn Rota.harm(self) -> (Int, Int) {
 }
 
 fn waiting_batches(mill: Mill) -> List<Waiting> {
+  claim every batch: Int {
+    result.count(waiting => waiting.batch == batch) == turns_owed(mill.batches, batch)
+  }
+
   limits = mill.day.limits
   var queue = List<Waiting>()
   for index, batch in mill.batches {
+    invariant every each: Int {
+      queue.count(waiting => waiting.batch == each) == turns_owed(mill.batches[..index], each)
+    }
+
     grams = batch.load.grams()
     pulped: Int = match batch.stage {
       :pulping(issued) => expected_end(mill.day.pulper, grams, issued, mill.now)
@@ -67,8 +98,17 @@ fn waiting_batches(mill: Mill) -> List<Waiting> {
 }
 
 fn book_all(queue: [Waiting], under_way: Timetable, late_ones_last: Bool) -> Rota {
+  claim every batch: Int {
+    result.turns.count(turn => turn.batch == batch) == queue.count(each => each.batch == batch)
+  }
+
   var booked = Rota { timetable: under_way }, put_off = List<Waiting>()
-  for waiting in queue {
+  for index, waiting in queue {
+    invariant every batch: Int {
+      booked.turns.count(turn => turn.batch == batch) + put_off.count(each => each.batch == batch)
+        == queue[..index].count(each => each.batch == batch)
+    }
+
     turn = booked.first_turn(waiting)
     if late_ones_last and turn.minutes_over() != 0 {
       put_off.push(waiting)
@@ -77,7 +117,16 @@ fn book_all(queue: [Waiting], under_way: Timetable, late_ones_last: Bool) -> Rot
     }
   }
 
-  for waiting in put_off { booked.add(waiting, booked.first_turn(waiting)) }
+  for index, waiting in put_off {
+    invariant every batch: Int {
+      booked.turns.count(turn => turn.batch == batch)
+          + put_off[index..].count(each => each.batch == batch)
+        == queue.count(each => each.batch == batch)
+    }
+
+    booked.add(waiting, booked.first_turn(waiting))
+  }
+
   booked.turns.sort_by(turn => turn.batch)
   booked
 }
@@ -89,6 +138,8 @@ fn Rota.first_turn(self, waiting: Waiting) -> Turn {
 }
 
 fn Rota.add(edit self, waiting: Waiting, turn: Turn) {
+  claim @turns == old @turns + [turn]
+
   @turns.push(turn)
   slot = turn.slot else {
     @is_short_of_water = true

@@ -14,6 +14,7 @@ import ./wording
 pub type Worker {
   pub readonly mill: Mill,
   pub readonly held: List<Held?>,  // For each lot, the hold that the crew was last told of.
+  told: Map<Size, Turn> = Map(),   // For each batch, the turn that the crew was last told of.
 }
   claim @held.size == @mill.day.lots.size
 
@@ -43,16 +44,32 @@ pub fn Worker.is_finished(self) -> Bool {
 // Returns what to tell the crew, which is never empty if anything but the time has changed.
 pub fn Worker.step(edit self, time: Minute, line: Str? = none) -> Text {
   claim if result.is_empty() {
-    @held == old @held and @mill.has_only_waited_since(old @mill)
+    @held == old @held and identical(@told, old @told) and @mill.has_only_waited_since(old @mill)
   }
+
+  claim every turn in washing.rota(@mill).turns { @is_known(turn) }
 
   var said = ""
   since = @mill.now
   @mill.advance_to(time)
   if line is some(typed) and not typed.is_blank() { @hear(typed, edit said) }
   for alert in alerts.due_after(@mill, since) { @say(edit said, alert) }
-  @issue_tasks(edit said)
+  turns = @issue_tasks(edit said)
+  @announce_drift(turns, edit said)
   said
+}
+
+// Once a batch's pulping is confirmed, the crew knows its turn to within an hour, and whether it's
+// timely, overlong or without water in sight.
+spec fn Worker.is_known(self, turn: Turn) -> Bool {
+  if @mill.batches.get(turn.batch)?.stage is not some(:fermenting(_)) { return true }
+  @told.get(turn.batch) is some(told) and match (told.slot, turn.slot) {
+    (some(was), some(slot)) => {
+      -60 < slot.start - was.start < 60 and (slot.end > turn.limit) == (was.end > told.limit)
+    }
+    (none, none) => true
+    else => false
+  }
 }
 
 // The first step after a start. It repeats the open tasks, since the crew may not have seen them.
@@ -69,6 +86,11 @@ pub fn Worker.begin(edit self, time: Minute) -> Text {
     said += "The clock is behind. Time stands at {@mill.day.clock(@mill.now)} until it's set.\n"
   }
 
+  // The plan that's shown counts as telling. An older folder has no turns, and the last one that
+  // was saved may never have been printed.
+  var later = copy @mill
+  later.advance_to(time)
+  @told = Map.of(washing.rota(later).turns, turn => (turn.batch, turn))
   said += @step(time, "plan")
   said
 }
@@ -107,24 +129,40 @@ fn Worker.hear(edit self, line: Str, edit said: Text) {
 
 // Tells of every turn that news of the water has moved. Nearly every confirmation shifts the later
 // turns by some minutes, so after one, it only tells of those that fall into trouble or out of it.
-fn Worker.announce_turns(self, before: [Turn], report: Report, edit said: Text) {
-  claim if said.is_empty() { (old said).is_empty() }
+fn Worker.announce_turns(edit self, before: [Turn], report: Report, edit said: Text) {
+  claim if said.is_empty() { (old said).is_empty() and identical(self, old self) }
 
   for turn in washing.rota(@mill).turns {
     was = before.first_where(earlier => earlier.batch == turn.batch) else continue
     is_news = match report {
       :water(_) | :spring(_) => turn != was
-      :done(_, batch, _) => {
-        batch != turn.batch and turn.minutes_over()?.sign() != was.minutes_over()?.sign()
-      }
+      :done(_, batch, _) => batch != turn.batch and not turn.is_as_timely_as(was)
       :lot(_) | :weigh(_, _) | :variety(_, _) | :withdraw(_) | :restore(_) | :plan => false
     }
 
-    if is_news {
-      change = "{wording.turn(@mill, turn)} (was {wording.turn(@mill, was)})"
-      @say(edit said, "Revised washing turn for batch {turn.batch + 1}: {change}.")
-    }
+    if is_news { @revise(turn, was, edit said) }
   }
+}
+
+// Tells of every turn that's no longer near the one last told, whatever has moved it.
+fn Worker.announce_drift(edit self, turns: [Turn], edit said: Text) {
+  proved require every batch: Int { turns.count(turn => turn.batch == batch) <= 1 }
+  claim if said.is_empty() { (old said).is_empty() and identical(self, old self) }
+  claim identical(@mill, old @mill) and every turn in turns { @is_known(turn) }
+
+  for index, turn in turns {
+    invariant every done in turns[..index] { @is_known(done) }
+
+    if @mill.batches[turn.batch].stage is not :fermenting(_) { continue }
+    was = @told.get(turn.batch) else panic("a turn is told at its pulping, and at each start")
+    if not turn.is_near(was) { @revise(turn, was, edit said) }
+  }
+}
+
+fn Worker.revise(edit self, turn: Turn, was: Turn, edit said: Text) {
+  change = "{wording.turn(@mill, turn)} (was {wording.turn(@mill, was)})"
+  @say(edit said, "Revised washing turn for batch {turn.batch + 1}: {change}.")
+  @told[turn.batch] = turn
 }
 
 fn Worker.announce_holds(edit self, plan: Plan, edit said: Text) {
@@ -266,6 +304,7 @@ fn Worker.confirm(edit self, work: Work, batch: Size, when: When, edit said: Tex
   done = "Batch {batch + 1} was {work.confirmation} at {@mill.day.clock(at)}."
   if washing.rota(@mill).turns.first_where(turn => turn.batch == batch) is some(turn) {
     @say(edit said, "{done} Its washing turn: {wording.turn(@mill, turn)}.")
+    @told[batch] = turn
   } else {
     @say(edit said, done)
   }
@@ -274,9 +313,11 @@ fn Worker.confirm(edit self, work: Work, batch: Size, when: When, edit said: Tex
 }
 
 // The plan expects open tasks to end on time, but a machine or a tank is only used again once the
-// crew has confirmed that it's free.
-fn Worker.issue_tasks(edit self, edit said: Text) {
+// crew has confirmed that it's free. Returns the washing turns as they stand afterwards.
+fn Worker.issue_tasks(edit self, edit said: Text) -> List<Turn> {
   claim if said.is_empty() { (old said).is_empty() and identical(self, old self) }
+  claim result == washing.rota(@mill).turns
+  claim every batch: Int { result.count(turn => turn.batch == batch) <= 1 }
 
   var plan = planner.plan(@mill)
   if plan.turns.first_where(turn => turn.slot?.start == @mill.now) is some(turn) {
@@ -288,11 +329,12 @@ fn Worker.issue_tasks(edit self, edit said: Text) {
   }
 
   @announce_holds(plan, edit said)
-  run = plan.runs.first() else return
-  if run.pulp.start > @mill.now { return }
-  if @mill.is_busy_with(:pulp) or not @mill.is_tank_free(run.load.tank) { return }
+  run = plan.runs.first() else return plan.turns
+  if run.pulp.start > @mill.now { return plan.turns }
+  if @mill.is_busy_with(:pulp) or not @mill.is_tank_free(run.load.tank) { return plan.turns }
 
   // allow(slow-guard): the plan is meant to be checked at each pulping.
   admission.pulp_first_run(edit @mill, plan)
   @say(edit said, wording.task(@mill, @mill.batches.size - 1, :pulp))
+  washing.rota(@mill).turns
 }

@@ -188,6 +188,56 @@ test "a confirmation that gets another batch out of trouble says so" {
   expect worker.step(1020, "washed 1").contains("batch 2: Jan 01 20:20 (was Jan 01 23:40, overlong")
 }
 
+// Batch 1's washing is issued at 16:40 and never confirmed. Batch 2 was given 17:20, and is
+// overlong if its washing starts after 20:50.
+fn with_washer_taken() -> Worker {
+  var worker = started([("a", 400_000), ("b", 400_000)])
+  _ = worker.step(40, "pulped 1") + worker.step(80, "pulped 2") + worker.step(1000)
+  worker
+}
+
+fn revisions(said: Str) -> List<Text> {
+  said.lines()
+    .filter_map(line => line.cut_text("Revised washing turn for ").1.map(rest => "{rest}"))
+}
+
+test "a turn that slips by the minute is told each hour, and as it turns overlong" {
+  var worker = with_washer_taken(), told = List<(Int, Text)>()
+  typed = each("", "plan", "hello")
+  for minute in 1001..=1300 {
+    for line in revisions(worker.step(minute, typed)) { told.push((minute, line)) }
+  }
+
+  expect told == [
+    (1099, "batch 2: Jan 01 18:20 (was Jan 01 17:20)."),
+    (1159, "batch 2: Jan 01 19:20 (was Jan 01 18:20)."),
+    (1219, "batch 2: Jan 01 20:20 (was Jan 01 19:20)."),
+    (1250, "batch 2: Jan 01 20:51, overlong by 1m (was Jan 01 20:20)."),
+  ]
+}
+
+test "a revision for news of the water counts as telling, and gives the turn from just before it" {
+  var worker = with_washer_taken()
+  expect revisions(worker.step(1070)) == []
+  expect revisions(worker.step(1070, "water 1580")) == ["batch 2: Jan 01 18:00 (was Jan 01 17:51)."]
+  expect revisions(worker.step(1138)) == []
+  expect revisions(worker.step(1139)) == ["batch 2: Jan 01 19:00 (was Jan 01 18:00)."]
+}
+
+test "the plan that's shown at a start counts as telling, even in a day saved with no turns" {
+  saved = json.encode(with_washer_taken())
+  (older, some(_)) = saved.cut_text(`,"told":`) else panic("it has turns")
+  var worker = json.decode<Worker>(each(saved, older + `}`))
+  shown = worker.begin(1130)
+  expect shown.contains("  Jan 01 18:51  ") and revisions(shown + worker.step(1189)) == []
+  expect revisions(worker.step(1190)) == ["batch 2: Jan 01 19:51 (was Jan 01 18:51)."]
+}
+
+test "a batch's turn isn't followed until its pulping is confirmed" {
+  var worker = started([("a", 400_000)])
+  expect revisions(worker.step(400)) == []
+}
+
 test "the rest of a divided lot is held when the water fails, and pulped when it's back" {
   var worker = started([("a", 500_000)])
   _ = worker.step(0, "spring 0")
