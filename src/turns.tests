@@ -72,3 +72,65 @@ test "two batches that swap turns as a third is ordered are both told" {
     """
   expect_rehearsal(example_file, typed, shown, exit_code: 3)
 }
+
+test "a reservoir that runs dry during a washing is empty, and no less, as that ends" {
+  typed = """
+    at 14:40
+    pulped 1
+    at 15:16
+    pulped 2
+    at 15:35
+    pulped 3
+    at 06:50
+    water 0
+    spring 60
+    at 07:10
+    washed 1
+    spread 1
+    at 18:55
+
+    """
+  shown = """
+    [Jan 06 14:00] Holding 300 kg of Hollow: not enough drying space.
+    [Jan 06 14:00] PULP 400 kg of Ridge (Caturra) into T1, using 400 L. Then type: pulped 1
+    [Jan 06 14:40] Batch 1 was pulped at Jan 06 14:40. Its washing turn: Jan 07 06:40.
+    [Jan 06 14:40] PULP 262.5 kg of Ridge + 90 kg of Gate (Caturra) into T2, using 353 L. Then type: pulped 2
+    [Jan 06 15:16] Batch 2 was pulped at Jan 06 15:16. Its washing turn: Jan 07 07:16.
+    [Jan 06 15:16] PULP 180.25 kg of Creek (Geisha) into T3, using 181 L. Then type: pulped 3
+    [Jan 06 15:35] Batch 3 was pulped at Jan 06 15:35. Its washing turn: Jan 07 07:43.
+    [Jan 06 21:00] Leaving 300 kg of Hollow: not enough drying space.
+    [Jan 07 06:40] WASH 400 kg of Ridge (Caturra) in T1, using 800 L. Then type: washed 1
+    [Jan 07 06:50] The reservoir has 0 L.
+    [Jan 07 06:50] Revised washing turn for batch 2: Jan 07 16:03, overlong by 5h14m (was Jan 07 07:16).
+    [Jan 07 06:50] Revised washing turn for batch 3: Jan 07 10:11 (was Jan 07 07:43).
+    [Jan 07 06:50] The spring gives 60 L an hour.
+    [Jan 07 06:50] Revised washing turn for batch 2: Jan 07 18:55, overlong by 8h06m (was Jan 07 16:03, overlong by 5h14m).
+    [Jan 07 06:50] Revised washing turn for batch 3: Jan 08 00:56, overlong by 13h35m (was Jan 07 10:11).
+    [Jan 07 07:10] Batch 1 was washed at Jan 07 07:10.
+    [Jan 07 07:10] SPREAD 400 kg of Ridge (Caturra) on Patio (400 kg). Then type: spread 1
+    [Jan 07 07:10] Batch 1 was spread at Jan 07 07:10.
+    [Jan 07 11:17] OVERLONG: batch 2 has fermented for more than 20h00m.
+    [Jan 07 11:36] OVERLONG: batch 3 has fermented for more than 20h00m.
+    [Jan 07 18:55] WASH 262.5 kg of Ridge + 90 kg of Gate (Caturra) in T2, using 705 L. Then type: washed 2
+    Record so far, at Jan 07 18:55
+    Ridge: 662.5 kg of Caturra, picked Jan 06 11:00
+      400 kg in batch 1, tank T1
+        pulped Jan 06 14:40, washed Jan 07 07:10, fermented 16h30m
+        batch spread Jan 07 07:10 on Patio (400 kg)
+      262.5 kg in batch 2, tank T2, shared with Gate
+        pulped Jan 06 15:16, being washed, fermented 27h39m, OVERLONG by 7h39m
+    Creek: 180.25 kg of Geisha, picked Jan 06 12:00
+      180.25 kg in batch 3, tank T3
+        pulped Jan 06 15:35, still in the tank, fermented 27h20m, OVERLONG by 7h20m
+    Gate: 90 kg of Caturra, picked Jan 06 12:30
+      90 kg in batch 2, tank T2, shared with Ridge
+        pulped Jan 06 15:16, being washed, fermented 27h39m, OVERLONG by 7h39m
+    Hollow: 300 kg of Bourbon, picked Jan 06 13:00
+      300 kg not pulped: not enough drying space
+    Overlong fermentation:
+      Batch 2, by 7h39m: 262.5 kg of Ridge + 90 kg of Gate (Caturra)
+      Batch 3, by 7h20m: 180.25 kg of Creek (Geisha)
+
+    """
+  expect_rehearsal(example_file, typed, shown, exit_code: 3)
+}
