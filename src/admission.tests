@@ -138,16 +138,16 @@ test "the sums agree with the forecast" (
   litres: Few,
   room: Few,
   spring: Few,
-  in_use: Few,
+  in_use: [(Few, Few); 2],
   wishes: [(Few, Few, Few); 5],
 ) {
   reservoir = Reservoir { capacity: litres + room, drops: litres * 60, spring: spring * 7 }
   var forecast = Forecast.new(0, reservoir), promised = List<Draw>()
-  forecast.add_under_way(4, in_use)
+  under_way = in_use.map(((left, wanted)) => Draw { start: 0, end: left * 4, litres: wanted })
+  for draw in under_way { forecast.add_under_way(draw.end, draw.litres) }
   for (from, minutes, wanted) in wishes {
     draw = Draw { start: from * 5, end: from * 5 + minutes + 1, litres: wanted }
     fits = forecast.earliest_start(draw, draw.start) is not none
-    under_way = [Draw { start: 0, end: 4, litres: in_use }]
     expect has_water(reservoir, 0, under_way, promised + [draw]) == fits
     if fits {
       forecast.promise(draw)

@@ -37,20 +37,20 @@ test "the reservoir stays between empty and full" {
 
 type Few = Int where 0 <= it <= 8
 
-// Follows the reservoir minute by minute. A draw that starts before minute 0 is under way.
-fn is_supplied(reservoir: Reservoir, draws: [Draw]) -> Bool {
-  var level: Int = reservoir.drops
+// Follows the reservoir minute by minute, as the mill will once the tasks are confirmed. A draw
+// that starts before minute 0 is under way.
+fn is_supplied(take reservoir: Reservoir, draws: [Draw]) -> Bool {
   for minute in 0..=(draws.map(draw => draw.end).max() else 0) {
     for draw in draws {
-      if draw.end == minute { level -= draw.litres * 60 }
+      if draw.end == minute { reservoir.draw(draw.litres) }
     }
 
     wanted = draws.filter(draw => draw.start <= minute < draw.end).sum(draw => draw.litres * 60)
-    if draws.any(draw => draw.start == minute and draw.litres > 0) and wanted > level {
+    if draws.any(draw => draw.start == minute and draw.litres > 0) and wanted > reservoir.drops {
       return false
     }
 
-    level = min(level + reservoir.spring, reservoir.capacity * 60)
+    reservoir.fill_for(1)
   }
 
   true
@@ -60,12 +60,12 @@ test "finds the same start as trying every minute" (
   litres: Few,
   room: Few,
   spring: Few,
-  under_way: Few,
+  under_way: [(Few, Few); 2],
   wishes: [(Few, Few, Few); 5],
 ) {
   var water = forecast(litres + room, litres, spring * 7)
-  var draws: List<Draw> = [Draw { start: -1, end: 4, litres: under_way }]
-  water.add_under_way(4, under_way)
+  var draws = under_way.map(((left, wanted)) => Draw { start: -1, end: left * 4, litres: wanted })
+  for draw in draws { water.add_under_way(draw.end, draw.litres) }
   for (from, minutes, wanted) in wishes {
     starts = List.filled_by(81 - from * 5, delay => {
       start = from * 5 + delay
