@@ -24,6 +24,7 @@ None.
 - Lots of one variety share a tank only if they're pulped together, and the one that joins has been picked and fits whole. Joining can take a lot ahead of one that was picked earlier, but never takes a new lot ahead of a begun one that's still to be planned.
 - Beds fill in the order that they're listed, and none is freed during the day. Varieties may lie side by side on one.
 - A task's water has to be in the reservoir when it's issued, and is subtracted once it's confirmed, as of the time that it ended. So a `water` reading is taken to include the water of each unconfirmed task, unless that task is then confirmed with a time before the reading.
+- The reservoir is never reckoned below empty. A task under way that needs more than is there leaves it empty as it ends.
 - Water only counts if it comes in time to wash a new batch between the limits on fermentation. A batch that's overlong only because the crew is late, or the washer is taken, doesn't stop the pulping.
 - Batches are washed oldest first. One that will be overlong anyway gives way to those that can be saved, if that leaves fewer unwashed, or else fewer overlong minutes in all.
 - A `water` or `spring` line revises every turn that it moves, and a confirmation revises the other batches' turns that it changes between timely, overlong and without water in sight. These revisions come before any orders, and `was` is the turn just before that line. Those that go by the turn last told come last, in batch order.

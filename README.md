@@ -118,7 +118,8 @@ that nothing which breaks these rules gets past the checks:
   supposes that the worker's water level and flow are right, and that tasks keep to their times, so
   a failing spring or a late crew can still make a batch overlong. In that plan
   ([src/coverage.stet](src/coverage.stet) spells it out):
-  - The reservoir holds each task's water when that task starts.
+  - The reservoir holds each planned task's water when that task starts. A task that's already under
+    way, and needs more than is there, is taken to leave it empty.
   - Neither machine is hurried, or is given two loads at once.
   - Each new batch's washing lies between the limits on fermentation. A batch that's already in a
     tank is only overlong if the washer is too booked up to take it sooner.

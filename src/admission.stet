@@ -203,9 +203,14 @@ fn has_water(reservoir: Reservoir, now: Int, under_way: [Draw], promised: [Draw]
 
 // When a draw starts, those that have started can't have taken more than the present level and the
 // spring have provided. Nor can those that end after any earlier time have taken more than a full
-// reservoir and what the spring has brought since.
+// reservoir and what the spring has brought since. But the reservoir is at worst empty as a draw
+// ends, so nothing before then matters if the spring alone supplies those that end later.
 fn has_water_at(reservoir: Reservoir, now: Int, latest_first: [Draw], minute: Int) -> Bool {
   proved require now <= minute
+  proved require every later, draw in latest_first {
+    every earlier in 0..later { latest_first[earlier].end >= draw.end }
+  }
+
   proved require every draw in latest_first { draw.litres >= 0 and draw.start <= draw.end }
   claim if result {
     coverage.is_supplied_at(reservoir, now, as_tasks(latest_first), minute)
@@ -217,12 +222,17 @@ fn has_water_at(reservoir: Reservoir, now: Int, latest_first: [Draw], minute: In
     invariant fits_after_any_refill(reservoir, now, as_tasks(latest_first[..index]), minute)
 
     if draw.start > minute { continue }
-    drops += draw.litres * drops_per_litre
     refill = reservoir.spring * max(minute - draw.end, 0)
+    if now <= draw.end <= minute and drops <= refill {
+      proof later_ones_suffice(reservoir, now, as_tasks(latest_first), minute, index)
+      return true
+    }
+
+    drops += draw.litres * drops_per_litre
     if drops > reservoir.capacity * drops_per_litre + refill { return false }
   }
 
   if drops > reservoir.drops + reservoir.spring * (minute - now) { return false }
-  proof level_keeps_up(reservoir, now, as_tasks(latest_first), minute, minute)
+  proof level_keeps_up(reservoir, now, as_tasks(latest_first), minute, now, minute)
   true
 }

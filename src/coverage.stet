@@ -141,17 +141,18 @@ pub spec fn planned_washings(mill: Mill, plan: Plan) -> [Task] {
 }
 
 // Follows the reservoir minute by minute from `now`. A task's water is only taken out as it ends,
-// which lets the most overflow.
+// which lets the most overflow. One that needs more than is there leaves it empty.
 pub spec fn level(reservoir: Reservoir, now: Int, tasks: [Task], minute: Int) -> Int {
   decreases minute - now
+  claim result >= 0
 
   if minute <= now {
-    return reservoir.drops - tasks.sum(task => if task.end <= now { task.drops } else { 0 })
+    taken = tasks.sum(task => if task.end <= now { task.drops } else { 0 })
+    return max(reservoir.drops - taken, 0)
   }
 
-  filled = level(reservoir, now, tasks, minute - 1) + reservoir.spring
-  min(filled, reservoir.capacity * 60)
-    - tasks.sum(task => if task.end == minute { task.drops } else { 0 })
+  filled = min(level(reservoir, now, tasks, minute - 1) + reservoir.spring, reservoir.capacity * 60)
+  max(filled - tasks.sum(task => if task.end == minute { task.drops } else { 0 }), 0)
 }
 
 // Whether the reservoir then holds all the water of every task that has begun and not ended.

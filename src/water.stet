@@ -2,7 +2,8 @@
 //
 // Nobody knows just when in a task its water is drawn, so both ends are taken at their worst. All
 // of it has to be in the reservoir when the task starts, and it takes up room there until the task
-// ends. What the spring brings to a full reservoir is lost.
+// ends. What the spring brings to a full reservoir is lost, and a task under way that needs more
+// than is there leaves it empty.
 import ./day { Supply }
 import ./units { Litres }
 
@@ -39,14 +40,20 @@ data Event { at: Int, kind: EventKind, drops: Int }
 type EventKind = starts | ends
 
 // The reservoir from `now` on, with the draws that have been promised. `events` is in time order.
-pub type Forecast { now: Int, reservoir: Reservoir, under_way: Int = 0, events: List<Event> = [] }
+pub type Forecast {
+  now: Int,
+  reservoir: Reservoir,
+  under_way: List<Event> = [],  // These tasks' ends are in `events` too.
+  events: List<Event> = [],
+}
 
 pub fn Forecast.new(now: Int, reservoir: Reservoir) -> Forecast { Forecast { now, reservoir } }
 
 // Adds a task that has already been issued, and so gets its water whether or not there's enough.
 pub fn Forecast.add_under_way(edit self, end: Int, litres: Int) {
-  @under_way += litres * drops_per_litre
-  @insert(Event { at: end, kind: :ends, drops: litres * drops_per_litre })
+  event = Event { at: end, kind: :ends, drops: litres * drops_per_litre }
+  @under_way.push(event)
+  @insert(event)
 }
 
 pub fn Forecast.promise(edit self, draw: Draw) {
@@ -70,8 +77,12 @@ pub fn Forecast.earliest_start(self, draw: Draw, latest: Int) -> Int? {
     shortage = trial.first_shortage() else return start
     if @reservoir.spring == 0 { return none }
 
-    // Starting any sooner than the spring can make up the shortage would only cause it again.
+    // Starting any sooner than the spring can make up the shortage would only cause it again,
+    // unless a task under way ends first, since what that lacks is never made up.
     start = shortage.at + shortage.drops.ceil_div(@reservoir.spring)
+    for end in @under_way {
+      if shortage.at < end.at < start { start = end.at }
+    }
   }
 
   none
@@ -81,7 +92,7 @@ data Shortage { at: Int, drops: Int }
 
 fn Forecast.first_shortage(self) -> Shortage? {
   full = @reservoir.capacity * drops_per_litre
-  var time = @now, level: Int = @reservoir.drops, set_aside = @under_way
+  var time = @now, level: Int = @reservoir.drops, set_aside = @under_way.sum(end => end.drops)
   for event in @events {
     level = min(level + @reservoir.spring * (event.at - time), full)
     time = event.at
@@ -92,7 +103,7 @@ fn Forecast.first_shortage(self) -> Shortage? {
       }
       :ends => {
         set_aside -= event.drops
-        level -= event.drops
+        level = max(level - event.drops, 0)
       }
     }
   }

@@ -181,11 +181,11 @@ test "washing turns are revised when the spring runs low, and again when it reco
 test "a confirmation that gets another batch out of trouble says so" {
   var worker = started([("a", 400_000), ("b", 400_000)])
   _ = worker.step(40, "pulped 1") + worker.step(80, "pulped 2") + worker.step(1000)
-  _ = worker.step(1020, "spring 240")
+  _ = worker.step(1020, "spring 210")
 
-  // The reading was taken after the first washing's water was drawn, which the worker can't know.
-  expect worker.step(1020, "water 0").contains("batch 2: Jan 01 23:40, overlong by 2h50m")
-  expect worker.step(1020, "washed 1").contains("batch 2: Jan 01 20:20 (was Jan 01 23:40, overlong")
+  // The first washing ends ten minutes early, so the spring begins to refill the reservoir sooner.
+  expect worker.step(1020, "water 0").contains("batch 2: Jan 01 20:59, overlong by 9m")
+  expect worker.step(1020, "washed 1").contains("batch 2: Jan 01 20:49 (was Jan 01 20:59, overlong")
 }
 
 // Batch 1's washing is issued at 16:40 and never confirmed. Batch 2 was given 17:20, and is
@@ -231,6 +231,18 @@ test "the plan that's shown at a start counts as telling, even in a day saved wi
   shown = worker.begin(1130)
   expect shown.contains("  Jan 01 18:51  ") and revisions(shown + worker.step(1189)) == []
   expect revisions(worker.step(1190)) == ["batch 2: Jan 01 19:51 (was Jan 01 18:51)."]
+}
+
+test "a pulping that takes no water goes ahead while a washing leaves the reservoir empty" {
+  var day = day_with([("a", 400_000), ("b", 400_000)])
+  day.pulper.litres_per_tonne = 0
+  day.lots[1].picked = 1010
+  var worker = Worker.new(day, 0)
+  _ = worker.step(0) + worker.step(40, "pulped 1") + worker.step(1000)
+
+  // The spring brings the second washing's 800 L in time, but not the first one's as well.
+  _ = worker.step(1000, "spring 50") + worker.step(1000, "water 0")
+  expect worker.step(1010).contains("PULP 400 kg of L2")
 }
 
 test "a batch's turn isn't followed until its pulping is confirmed" {

@@ -16,16 +16,54 @@ spec fn fits_after_any_refill(reservoir: Reservoir, now: Int, tasks: [Task], min
   }
 }
 
-// At each earlier time, the level and what the spring will still bring cover the tasks to come.
-proof fn level_keeps_up(reservoir: Reservoir, now: Int, tasks: [Task], minute: Int, time: Int) {
-  require now <= time <= minute, every task in tasks { task.start <= task.end }
-  require begun(tasks, minute) <= reservoir.drops + reservoir.spring * (minute - now)
-  require fits_after_any_refill(reservoir, now, tasks, minute)
-  decreases time - now
-  claim drawn(tasks, minute, time + 1)
+// Whether the level at `time`, and what the spring will still bring, cover the tasks to come.
+spec fn is_covered(reservoir: Reservoir, now: Int, tasks: [Task], minute: Int, time: Int) -> Bool {
+  drawn(tasks, minute, time + 1)
     <= coverage.level(reservoir, now, tasks, time) + reservoir.spring * (minute - time)
+}
 
-  if time > now { level_keeps_up(reservoir, now, tasks, minute, time - 1) }
+// Once they're covered, they stay so.
+proof fn level_keeps_up(
+  reservoir: Reservoir,
+  now: Int,
+  tasks: [Task],
+  minute: Int,
+  from: Int,
+  time: Int,
+) {
+  require now <= from <= time <= minute, every task in tasks { task.start <= task.end }
+  require is_covered(reservoir, now, tasks, minute, from)
+  require fits_after_any_refill(reservoir, from + 1, tasks, minute)
+  decreases time - from
+  claim is_covered(reservoir, now, tasks, minute, time)
+
+  if time > from {
+    level_keeps_up(reservoir, now, tasks, minute, from, time - 1)
+  }
+}
+
+// If the spring alone supplies the tasks that end after this one, the others don't matter.
+proof fn later_ones_suffice(
+  reservoir: Reservoir,
+  now: Int,
+  tasks: [Task],
+  minute: Int,
+  index: Int,
+) {
+  require 0 <= index < tasks.size, now <= tasks[index].end <= minute
+  require every task in tasks { task.start <= task.end and task.drops >= 0 }
+  require every task in tasks[index..] { task.end <= tasks[index].end }
+  require begun(tasks[..index], minute) <= reservoir.spring * (minute - tasks[index].end)
+  require fits_after_any_refill(reservoir, now, tasks[..index], minute)
+  claim coverage.is_supplied_at(reservoir, now, tasks, minute)
+
+  from = tasks[index].end
+  prove tasks == tasks[..index] + tasks[index..]
+  prove every since in from + 1..=minute + 1 {
+    drawn(tasks, minute, since) == drawn(tasks[..index], minute, since)
+  }
+
+  level_keeps_up(reservoir, now, tasks, minute, from, minute)
 }
 
 proof fn order_is_ignored(reservoir: Reservoir, now: Int, one: [Draw], other: [Draw], minute: Int) {
