@@ -180,7 +180,7 @@ spec fn follows_from(stage: Stage, before: Stage) -> Bool {
   stage == before or match (before, stage) {
     (:pulping(issued), :fermenting(pulped)) => pulped >= issued
     (:fermenting(pulped), :washing(kept, _)) => kept == pulped
-    (:washing(pulped, issued), :spreading(kept, washed)) => kept == pulped and washed >= issued
+    (:washing(pulped, _), :spreading(kept, _)) => kept == pulped
     (:spreading(pulped, washed), :drying(kept, also_kept, spread)) => {
       kept == pulped and also_kept == washed and spread >= washed
     }
@@ -414,11 +414,12 @@ pub fn Mill.confirm(edit self, batch: Size, work: Work, at: Minute) {
   require at <= @now
   claim if fails { identical(self, old self) }
 
-  // It's accepted just when that task was open at that time, and then only that batch moves on.
+  // It's accepted just when that task is open and could have been done by that time, and then only
+  // that batch moves on.
   claim succeeds
     == (old @batches.get(batch) is some(was) and match was.stage {
       :pulping(issued) => work is :pulp and issued <= at
-      :washing(_, issued) => work is :wash and issued <= at
+      :washing(pulped, _) => work is :wash and at - pulped >= @day.limits.ferment_at_least
       :spreading(_, washed) => work is :spread and washed <= at
       :fermenting(_) | :drying(_, _, _) => false
     })

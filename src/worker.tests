@@ -108,6 +108,29 @@ test "a typed time is recorded as the minute that it meant, and after a day's wa
   expect confirmed_times(worker.mill.batches[0]) == confirmed_times(punctual.batches[0])
 }
 
+// The shortest fermentation ends at minute 1000, but the worker is stopped until later.
+test "however late a washing is ordered, its true time can be recorded, and no shorter one" (
+  until_ordered: Wait,
+  until_typed: Wait,
+  before_typed: Wait,
+) {
+  var worker = started([("a", 400_000)])
+  _ = worker.step(40, "pulped 1")
+  (ordered, now) = (1000 + until_ordered, 1000 + until_ordered + until_typed)
+  expect worker.step(ordered).contains("WASH")
+
+  done = now - before_typed
+  shown = Moment.from_seconds(done * 60)
+  said = worker.step(now, "washed 1 {zone.format("%Y-%m-%d %H:%M", shown)}")
+  if done < 1000 {
+    expect said.contains("Refused: that's before its shortest fermentation was over.")
+    expect worker.mill.batches[0].stage == :washing(40, ordered)
+  } else {
+    expect worker.mill.batches[0].stage == :spreading(40, done)
+    expect worker.mill.reservoir.litres() == min(2000 - 800 + 2 * before_typed, 2000)
+  }
+}
+
 fn confirmed_times(batch: Batch) -> List<Minute> {
   match batch.stage {
     :pulping(_) => []
