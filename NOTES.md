@@ -8,7 +8,7 @@ None.
 2. A lot isn't pulped unless the current plan has water and drying space for all its rest, even if it was added, reweighed or restored. A withdrawn one never is.
 3. The gram weights of a lot's portions and its rest always add up to its latest weight, and no weighing changes an issued batch. A correction changes no weight, and no issued batch's tank or confirmed times.
 4. No tank is filled beyond its size, or filled again before it has been washed out.
-5. Coffee isn't sent to be washed before the farmer's shortest fermentation, and the record shows every fermentation that ran past the longest.
+5. Coffee isn't sent to be washed before the farmer's shortest fermentation, no recorded fermentation is shorter than that, and the record shows every fermentation that ran past the longest.
 6. No task that was issued, and no confirmation, lot, weight, correction, withdrawal or restoring that was acknowledged, is forgotten after a power cut, or because another worker's folder was moved.
 7. From its confirmed pulping until its washing is ordered, no batch's turn becomes overlong, or moves an hour, without the crew being told.
 
@@ -30,6 +30,7 @@ None.
 - A `water` or `spring` line revises every turn that it moves, and a confirmation revises the other batches' turns that it changes between timely, overlong and without water in sight. These revisions come before any orders, and `was` is the turn just before that line. Those that go by the turn last told come last, in batch order.
 - `Its washing turn`, every revision and the plan that's shown at a start count as telling a turn. A typed `plan` doesn't.
 - While a batch in a tank has no water in sight, or will be overlong for want of it, nothing more is pulped, not even the rest of a divided lot. That includes a batch that's made later by another's wait for water. Water more than 30 days off isn't in sight.
+- An ordered washing can be confirmed with any time from the end of its shortest fermentation until now, even one that overlaps another washing. A time before the order that needs its date gets the same refusal as a task that's a day old.
 - An issued task is never withdrawn, and a confirmation can't be taken back. An overdue one gets a reminder every 30 minutes.
 - The day ends when any `open_until` has come, every batch is spread, and every lot has been pulped, is withdrawn or has passed its limit for pulping. Lots can be added until then. So withdrawing the last lot, or weighing it down to nothing, may end the day at once.
 - The record gives the reason that first put a lot on its last hold, or the one that was given when it was last weighed, corrected or restored. Only `plan` shows the present reason.

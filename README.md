@@ -42,7 +42,7 @@ read the turns from the plan that it shows.
 
 | Type | To |
 |-|-|
-| `pulped 1`, `washed 1`, `spread 1` | confirm a batch's task. Add a time, as in `pulped 1 14:35`, if it was done earlier. Once the task is a day old, a time needs its date: `pulped 1 2027-01-06 14:35` |
+| `pulped 1`, `washed 1`, `spread 1` | confirm a batch's task. Add a time, as in `pulped 1 14:35`, if it was done earlier. Once the task is a day old, a time needs its date: `pulped 1 2027-01-06 14:35`. A washing has to have been ordered, but its time may be before the order, back to the end of the shortest fermentation. Once that end is a day old, such a time needs its date too |
 | `water 700` | say how many litres the reservoir has now. Confirm any finished task first, or its water may be subtracted from the reading |
 | `spring 60` | say how many litres an hour the spring gives now |
 | `lot Top Field, Caturra, 85.5, 11:30` | add a lot, by its name, variety, kilograms and time of picking. A time alone is when the clocks last showed it. With a date, as in `2027-01-06 17:00`, it may be in the future |
@@ -95,8 +95,10 @@ Proved:
   correction that's kept.
 - A batch's shares of the beds add up to the batch, and no bed is given more than it holds.
 - A confirmation is only accepted for a task that's still open, with a time between its issue and
-  now. A time without a date is never put on the wrong one of the days that the task was open. No
-  task is taken back, and no confirmed time changes.
+  now, or for a washing, between the end of the shortest fermentation and now. So no washed batch
+  has a shorter fermentation on record. No task is taken back, and no confirmed time changes.
+- A time without a date is never put on the wrong one of the days that the task was open. It's only
+  put before a washing's order if the same time a day earlier would be too soon for that washing.
 - A refused weighing, correction, withdrawal, restoring or confirmation changes nothing.
 - `run` saves each change before it tells the crew, in a form that reads back the same. If it can't
   read the saved day as it starts, it doesn't begin a new one in its place. The proof stops at the

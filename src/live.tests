@@ -79,6 +79,19 @@ test "after a power cut, open tasks are repeated and not issued again" {
   })
 }
 
+test "a washing that was done during a power cut is recorded at its true time" {
+  with_tool(() => {
+    expect run_command("run day.json today", input: "pulped 1\n").exit_code == 3
+    power_loss()
+    move_clock(23h)
+    expect run_command("run day.json today", input: "washed 1 06:30\n").exit_code == 3
+
+    shown = run_command("record today").stdout
+    expect shown.contains("washed Mar 02 06:30, fermented 16h30m\n")
+    expect shown.contains("Overlong fermentation: none")
+  })
+}
+
 test "the record shows a batch that turned overlong while the worker was stopped" {
   with_tool(() => {
     expect run_command("run day.json today", input: "pulped 1\n").exit_code == 3

@@ -35,11 +35,12 @@ pub type Stage =
 
 pub fn Batch.is_in_tank(self) -> Bool { @stage is :pulping(_) | :fermenting(_) | :washing(_, _) }
 
-// The tasks that the crew is given, and the word that confirms each.
-pub table Work | confirmation: Str {
-  pulp         | "pulped"
-  wash         | "washed"
-  spread       | "spread"
+// The tasks that the crew is given, the word that confirms each, and the answer to a time that's
+// before it can have been done.
+pub table Work | confirmation: Str | too_early: Refusal {
+  pulp         | "pulped"          | :before_issue
+  wash         | "washed"          | :before_shortest
+  spread       | "spread"          | :before_issue
 }
 
 pub data OpenTask { work: Work, issued: Minute }
@@ -57,6 +58,7 @@ pub table Refusal | reason: Str {
   no_such_batch   | "there's no such batch"
   not_awaited     | "that batch has no such task open"
   before_issue    | "that's before the task was issued"
+  before_shortest | "that's before its shortest fermentation was over"
   not_yet         | "that time hasn't come yet"
   needs_date      | "that task is a day old or more, so put the date first, as YYYY-MM-DD HH:MM"
   overfull        | "that's more than the reservoir holds"
@@ -409,6 +411,16 @@ pub fn Mill.start_washing(edit self, batch: Size) {
   @batches[batch].stage = :washing(pulped, @now)
 }
 
+// The earliest time that a batch's open task can be confirmed with. A washing may have been done at
+// its turn, and only ordered later.
+pub fn Mill.earliest_end(self, batch: Size) -> Int {
+  match @batches[batch].stage {
+    :pulping(issued) | :spreading(_, issued) => issued
+    :washing(pulped, _) => pulped + @day.limits.ferment_at_least
+    :fermenting(_) | :drying(_, _, _) => panic("these stages have no open task")
+  }
+}
+
 // Notes that the crew finished a task at the time `at`.
 pub fn Mill.confirm(edit self, batch: Size, work: Work, at: Minute) {
   require at <= @now
@@ -437,7 +449,7 @@ pub fn Mill.confirm(edit self, batch: Size, work: Work, at: Minute) {
   if batch >= @batches.size { fail Refusal.no_such_batch }
   task = @batches[batch].open_task() else fail Refusal.not_awaited
   if task.work != work { fail Refusal.not_awaited }
-  if at < task.issued { fail Refusal.before_issue }
+  if at < @earliest_end(batch) { fail work.too_early }
 
   grams = @batches[batch].load.grams()
   match @batches[batch].stage {

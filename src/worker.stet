@@ -276,7 +276,8 @@ fn Worker.minute_shown(self, when: When) -> Int {
 }
 
 // The minute that a confirmation speaks of. Once its task has been open for a day, a time without
-// a date could be either of two, and the wrong one would hide a day's fermentation.
+// a date could be either of two, and the wrong one would hide a day's fermentation. The same
+// goes for a time before a washing's order, once the shortest fermentation has been over for a day.
 fn Worker.minute_meant(self, work: Work, batch: Size, when: When) -> Minute {
   claim if succeeds { result <= @mill.now }
 
@@ -288,13 +289,21 @@ fn Worker.minute_meant(self, work: Work, batch: Size, when: When) -> Minute {
     }
   }
 
-  if when is :at(_) and @mill.batches.get(batch)?.open_task() is some(task) and task.work == work {
-    if @mill.now - task.issued >= minutes_per_day { fail Refusal.needs_date }
+  // A minute before a washing's order is only chosen if it's the one that could be meant.
+  claim if succeeds and when is :at(_) and work is :wash {
+    if @mill.batches.get(batch)?.stage is some(:washing(pulped, issued)) and result < issued {
+      result - 24 * 60 < pulped + @mill.day.limits.ferment_at_least
+    }
   }
 
   minute = @minute_shown(when)
+  if when is :at(_) and @mill.batches.get(batch)?.open_task() is some(task) and task.work == work {
+    since = if minute < task.issued { @mill.earliest_end(batch) } else { task.issued }
+    if @mill.now - since >= minutes_per_day { fail Refusal.needs_date }
+  }
+
   if minute > @mill.now { fail Refusal.not_yet }
-  Minute.of(minute) else fail Refusal.before_issue
+  Minute.of(minute) else fail work.too_early
 }
 
 fn Worker.confirm(edit self, work: Work, batch: Size, when: When, edit said: Text) {

@@ -131,6 +131,22 @@ test "however late a washing is ordered, its true time can be recorded, and no s
   }
 }
 
+test "a time before a washing's order needs its date once the shortest fermentation is a day past" {
+  var worker = started([("a", 400_000)])
+  _ = worker.step(40, "pulped 1") + worker.step(2400)  // It's ready at 16:40, and ordered at 16:00.
+  (now, typed, answer) = each(
+    (2439, "15:59", "was washed at Jan 02 15:59"),
+    (2439, "16:40", "was washed at Jan 01 16:40"),
+    (2440, "15:59", "put the date first"),
+    (2440, "16:41", "put the date first"),
+    (2440, "16:00", "was washed at Jan 02 16:00"),
+    (2440, "1970-01-01 16:40", "was washed at Jan 01 16:40"),
+    (2440, "1970-01-02 16:41", "that time hasn't come yet"),
+    (3840, "16:00", "put the date first"),
+  )
+  expect worker.step(now, "washed 1 {typed}").contains(answer)
+}
+
 fn confirmed_times(batch: Batch) -> List<Minute> {
   match batch.stage {
     :pulping(_) => []
