@@ -204,3 +204,28 @@ test "new lots never cost a begun one its place in the plan" (
     if hold is none { expect plan(with_new).holds[lot] is none }
   }
 }
+
+type Digit = Int where 0 <= it <= 9
+
+test "a lot that fits the smaller tanks is never held because larger ones are listed" (
+  sizes: [Digit; 5],
+  size: Digit,
+  litres: Digit,
+  spring: Digit,
+  pulp_within: Digit,
+) {
+  var day = day_with([("a", 300_000 + size * 70_000)])
+  for index, each in sizes {
+    day.tanks.push(Place { name: "U{index}", grams: 100_000 + each * 100_000 })
+  }
+
+  day.water.litres = 100 + litres * 100
+  day.water.spring_litres_per_hour = 40 + spring * 15
+  day.limits.pulp_within = 240 + pulp_within * 180
+
+  is_planned = first_plan(day).holds == [none]
+  for largest in day.tanks {
+    smaller = Day { ..day, tanks: day.tanks.filter(tank => tank.grams <= largest.grams) }
+    if first_plan(smaller).holds == [none] { expect is_planned }
+  }
+}
