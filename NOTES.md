@@ -18,9 +18,9 @@ None.
 - Fermentation runs from the confirmation of pulping to the confirmation of washing. Exactly the longest time isn't overlong. A pulping that ends early by more than `spare` can make its batch overlong, since the washing's water comes no sooner.
 - Varieties are the same only if they're spelled exactly alike. Two lots, tanks or beds can't have names that differ only in case.
 - Lots that have been begun are planned first, then the rest in order of picking. A held lot doesn't block later ones, and no drying space is kept for it, even if it has been begun.
-- The planner takes the first arrangement that works, so it may hold a lot that another arrangement would fit.
+- Each lot's rest is tried with every tank, then without the largest size, then without the next too, and so on. The first try that fits all of it is taken, so a lot may still be held that another arrangement would fit. It's held for water if some try would fit with enough.
 - A lot that never gets water or space waits until its limit for pulping, and is then left unpulped.
-- A portion goes to the empty tank that takes the most of it, and of those the smallest. No batch is larger than one reservoir can pulp or wash, or than can be washed between the two limits on fermentation.
+- Of a try's tanks, a portion goes to the empty one that takes the most of it, and of those the smallest. No batch is larger than one reservoir can pulp or wash, or than can be washed between the two limits on fermentation.
 - Lots of one variety share a tank only if they're pulped together, and the one that joins has been picked and fits whole. Joining can take a lot ahead of one that was picked earlier, but never takes a new lot ahead of a begun one that's still to be planned.
 - Beds fill in the order that they're listed, and none is freed during the day. Varieties may lie side by side on one.
 - A task's water has to be in the reservoir when it's issued, and is subtracted once it's confirmed, as of the time that it ended. So a `water` reading is taken to include the water of each unconfirmed task, unless that task is then confirmed with a time before the reading.

@@ -131,7 +131,8 @@ time of pulping. A saved day is checked as it's read for weights that don't add 
 overfilled tanks, overfilled beds and early washings.
 
 Only tested, much of it on generated days whose model crew goes by the printed orders alone:
-- That the planner admits lots that fit, and never trips those checks.
+- That the planner admits lots that fit, does without the larger tanks when it has to, and never
+  trips those checks.
 - That a plan only fills tanks that will be empty, and pulps a lot between its picking and its limit.
 - That the worker's level follows the readings, the spring and each task's water, however late a
   task is confirmed.

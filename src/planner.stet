@@ -177,8 +177,34 @@ spec fn Draft.has_planned_from(self, before: Draft, host: Int) -> Bool {
   }
 }
 
-// Divides what's left of a lot among tanks, or returns none if any part of it can't be booked.
+// The tanks that one try at a lot may use, and the largest that it has picked so far.
+data Tanks { smaller_than: Int, largest_picked: Int = 0 }
+
+// Plans all that's left of a lot, if it can. A large batch needs its water all at once, so if every
+// tank won't do, it's tried without the largest size, then without the next too, and so on.
 fn Draft.with_lot(self, mill: Mill, lot: Size) -> Draft? {
+  require lot < @unplanned.size
+  proved require every run in @runs { is_unmixed(mill.day, run.load) }
+  claim if result is some(after) {
+    every run in after.runs { is_unmixed(mill.day, run.load) }
+  }
+
+  claim if result is some(after) {
+    after.has_planned_from(self, lot) and after.unplanned[lot] <= 0
+  }
+
+  var tanks = Tanks { smaller_than: Int.max_value() }
+  loop {
+    if @divided(mill, lot, edit tanks) is some(draft) { return draft }
+    if tanks.largest_picked == 0 { return none }
+
+    // Leaving out only sizes that it never picked would just repeat that try.
+    tanks = Tanks { smaller_than: tanks.largest_picked }
+  }
+}
+
+// Divides what's left of a lot among tanks, or returns none if any part of it can't be booked.
+fn Draft.divided(self, mill: Mill, lot: Size, edit tanks: Tanks) -> Draft? {
   require lot < @unplanned.size
   proved require every run in @runs { is_unmixed(mill.day, run.load) }
   claim if result is some(after) {
@@ -194,7 +220,7 @@ fn Draft.with_lot(self, mill: Mill, lot: Size) -> Draft? {
     invariant draft.has_planned_from(self, lot)
     invariant every booked in draft.runs { is_unmixed(mill.day, booked.load) }
 
-    run = try draft.next_run(mill, lot)
+    run = try draft.next_run(mill, lot, edit tanks)
     is_last = run.load.grams() == draft.unplanned[lot]
     draft.book(if is_last { draft.topped_up(mill, lot, run) } else { run })
   }
@@ -245,7 +271,7 @@ spec fn Draft.is_portion_of(self, load: Load, lot: Int) -> Bool {
 
 // Finds the earliest run for the lot's next portion. The best tank depends on which are empty, so
 // it's chosen afresh each time that another is washed out.
-fn Draft.next_run(self, mill: Mill, lot: Size) -> Run? {
+fn Draft.next_run(self, mill: Mill, lot: Size, edit tanks: Tanks) -> Run? {
   claim if result is some(run) { @is_portion_of(run.load, lot) }
 
   day = mill.day
@@ -253,7 +279,8 @@ fn Draft.next_run(self, mill: Mill, lot: Size) -> Run? {
   if @timetable.booked_until(:pulper) is some(end) { from = max(from, end) }
   while from < day.pulp_by(lot) {
     next_emptied = @tanks_free_at.filter(time => time > from).min() else day.pulp_by(lot)
-    if @best_load(day, lot, from) is some(load) {
+    if @best_load(day, lot, from, tanks.smaller_than) is some(load) {
+      tanks.largest_picked = max(tanks.largest_picked, day.tanks[load.tank].grams)
       if @first_run(day, load, from, next_emptied) is some(run) { return run }
     }
 
@@ -263,15 +290,15 @@ fn Draft.next_run(self, mill: Mill, lot: Size) -> Run? {
   none
 }
 
-// Of the tanks that are empty at `time`, picks the one that takes the most of the lot, and of those
-// the smallest.
-fn Draft.best_load(self, day: Day, lot: Size, time: Int) -> Load? {
+// Of the tanks that are empty at `time` and small enough, picks the one that takes the most of the
+// lot, and of those the smallest.
+fn Draft.best_load(self, day: Day, lot: Size, time: Int, smaller_than: Int) -> Load? {
   claim if result is some(load) { @is_portion_of(load, lot) }
 
   wanted = min(@unplanned[lot], @largest_batch)
   tank = try List
     .filled_by(day.tanks.size, index => Size(index))
-    .filter(index => @tanks_free_at[index] <= time)
+    .filter(index => @tanks_free_at[index] <= time and day.tanks[index].grams < smaller_than)
     .min_by(index => (-min(day.tanks[index].grams, wanted), day.tanks[index].grams))
   grams = try Grams.of(min(day.tanks[tank].grams, wanted))
   Load { tank, portions: [Portion { lot, grams }] }

@@ -73,6 +73,9 @@ assert plan().count("not enough drying space") == 2
 write_day(weights(2000), [2_000_000] * 300, 20_000, 5000, 60_000_000)
 assert "not enough water" in plan()
 
+write_day(weights(2000), [10_000 + i * 6000 for i in range(300)], 20_000, 5000, 60_000_000)
+assert "not enough water" in plan()
+
 write_day(weights(300), [2_000_000] * 40, 20_000, 4000, 12_000_000)
 record = rehearse()
 traces = re.findall(r"^L\d+: .*\n((?:  .*\n)+)", record, re.M)
