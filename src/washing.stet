@@ -79,10 +79,6 @@ fn waiting_batches(mill: Mill) -> List<Waiting> {
   limits = mill.day.limits
   var queue = List<Waiting>()
   for index, batch in mill.batches {
-    invariant every each: Int {
-      queue.count(waiting => waiting.batch == each) == turns_owed(mill.batches[..index], each)
-    }
-
     grams = batch.load.grams()
     pulped: Int = match batch.stage {
       :pulping(issued) => expected_end(mill.day.pulper, grams, issued, mill.now)

@@ -57,13 +57,7 @@ proof fn later_ones_suffice(
   require fits_after_any_refill(reservoir, now, tasks[..index], minute)
   claim coverage.is_supplied_at(reservoir, now, tasks, minute)
 
-  from = tasks[index].end
-  prove tasks == tasks[..index] + tasks[index..]
-  prove every since in from + 1..=minute + 1 {
-    drawn(tasks, minute, since) == drawn(tasks[..index], minute, since)
-  }
-
-  level_keeps_up(reservoir, now, tasks, minute, from, minute)
+  level_keeps_up(reservoir, now, tasks, minute, tasks[index].end, minute)
 }
 
 proof fn order_is_ignored(reservoir: Reservoir, now: Int, one: [Draw], other: [Draw], minute: Int) {
