@@ -43,7 +43,8 @@ type EventKind = starts | ends
 pub type Forecast {
   now: Int,
   reservoir: Reservoir,
-  under_way: List<Event> = [],  // These tasks' ends are in `events` too.
+  under_way: Int = 0,        // the drops of the tasks that have been issued
+  under_way_until: Int = 0,  // when the last of those ends
   events: List<Event> = [],
 }
 
@@ -51,9 +52,9 @@ pub fn Forecast.new(now: Int, reservoir: Reservoir) -> Forecast { Forecast { now
 
 // Adds a task that has already been issued, and so gets its water whether or not there's enough.
 pub fn Forecast.add_under_way(edit self, end: Int, litres: Int) {
-  event = Event { at: end, kind: :ends, drops: litres * drops_per_litre }
-  @under_way.push(event)
-  @insert(event)
+  @under_way += litres * drops_per_litre
+  @under_way_until = max(@under_way_until, end)
+  @insert(Event { at: end, kind: :ends, drops: litres * drops_per_litre })
 }
 
 pub fn Forecast.promise(edit self, draw: Draw) {
@@ -80,8 +81,9 @@ pub fn Forecast.earliest_start(self, draw: Draw, latest: Int) -> Int? {
     // Starting any sooner than the spring can make up the shortage would only cause it again,
     // unless a task under way ends first, since what that lacks is never made up.
     start = shortage.at + shortage.drops.ceil_div(@reservoir.spring)
-    for end in @under_way {
-      if shortage.at < end.at < start { start = end.at }
+    if shortage.at < @under_way_until {
+      next = @events.first_where(event => event.at > shortage.at) else panic("a task is yet to end")
+      start = min(start, next.at)
     }
   }
 
@@ -92,7 +94,7 @@ data Shortage { at: Int, drops: Int }
 
 fn Forecast.first_shortage(self) -> Shortage? {
   full = @reservoir.capacity * drops_per_litre
-  var time = @now, level: Int = @reservoir.drops, set_aside = @under_way.sum(end => end.drops)
+  var time = @now, level: Int = @reservoir.drops, set_aside = @under_way
   for event in @events {
     level = min(level + @reservoir.spring * (event.at - time), full)
     time = event.at
