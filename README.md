@@ -103,7 +103,8 @@ Proved:
 - `run` saves each change before it tells the crew, in a form that reads back the same. If it can't
   read the saved day as it starts, it doesn't begin a new one in its place. The proof stops at the
   call that saves the file.
-- `run` opens its folder once, and only reads and saves the day in the folder that it has locked.
+- `run` only saves the day in the one folder that it opened and locked as it started. That an open
+  folder stays the same one when it's moved is only tested.
 - Each batch that awaits washing has just one turn. After every minute and every line, a fermenting
   batch's turn starts less than an hour from the one that the worker has noted as told, and agrees
   with it on being timely, overlong or without water. That the noted one is the last that was
@@ -139,6 +140,7 @@ Only tested, much of it on generated days whose model crew goes by the printed o
 - That with a steady spring and a crew that's neither late nor early, no lot is left half pulped or
   ferments too long.
 - That a new lot doesn't take a begun one's place in the plan, even by sharing a tank.
+- That the forecast finds the first minute with water for a task, and never reckons below empty.
 - That a washing's water is there when it's issued, and that pulping stops when one batch's wait
   for water would make another overlong.
 - That the orders name the right coffee, tanks, beds and litres.

@@ -1,5 +1,9 @@
 # Reviews
 
+The three bugs below have since been fixed. So have two of the gaps: a timely washing that was
+ordered late, and the lot that another tank left unpulped. The question of correcting a lot that has
+shared a tank is settled in NOTES.md.
+
 ## 2027-01-07, after "Correct a lot's variety"
 
 One bug was found. It isn't in the correcting of varieties.
