@@ -1,6 +1,6 @@
 // Rehearsals in which the crew changes the day's lots, through the real main.
 import server/scenarios
-import ./samples { example_file, file_open_until, file_with }
+import ./samples { example_file, file_open_until, file_with, with_water }
 import ./transcripts { expect_rehearsal }
 
 with scenarios
@@ -240,7 +240,7 @@ test "each refusal gives its reason" {
   expect_rehearsal(example_file, typed, shown, exit_code: 3)
 }
 
-const dry_day = file_open_until("23:00").replace("1500", "300").replace(": 120", ": 0")
+const low_water_day = with_water(file_open_until("23:00"), litres: 300, spring: 0)
 
 test "a lot that was left can be weighed but not restored, and keeps its reason" {
   typed = """
@@ -265,7 +265,7 @@ test "a lot that was left can be weighed but not restored, and keeps its reason"
     Overlong fermentation: none
 
     """
-  expect_rehearsal(dry_day, typed, shown, exit_code: 0)
+  expect_rehearsal(low_water_day, typed, shown, exit_code: 0)
 }
 
 const hollow = `{ "name": "Hollow", "variety": "Bourbon", "grams": 300000, "picked": "17:00" }`

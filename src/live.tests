@@ -7,7 +7,7 @@ import server/scenarios {
   run_command, set_disk_fault, start_command, wait, write_file,
 }
 import ./main
-import ./samples { example_file, file_open_until }
+import ./samples { example_file, file_open_until, with_water }
 import ./units { length }
 
 with scenarios
@@ -332,7 +332,7 @@ test "a day that's first started after every limit for pulping is saved, and say
 
 test "a day whose limits pass while the worker is stopped keeps the reasons that it gave" {
   with_tool(() => {
-    write_file("day.json", day_file.replace("1500", "0").replace(": 120", ": 0"))
+    write_file("day.json", with_water(day_file, litres: 0, spring: 0))
     expect run_command("run day.json today").exit_code == 3
     move_clock(24h)
     second = run_command("run day.json today")

@@ -29,3 +29,15 @@ pub fn file_with(lots: Str) -> Text {
 pub fn file_open_until(until: Str, lots: Str = "") -> Text {
   file_with(lots).trim_suffix(`}`) + `, "open_until": "` + until + `"}`
 }
+
+// Replaces a part of a day's file, which has to be there.
+pub fn edited(file: Str, from: Str, to: Str) -> Text {
+  if not file.contains(from) { panic("the file has no {from}") }
+  file.replace(from, to)
+}
+
+// A file with the example's water, changed to this level and this flow in litres an hour.
+pub fn with_water(file: Str, litres: Int, spring: Int) -> Text {
+  leveled = edited(file, `"litres": 1500`, "\"litres\": {litres}")
+  edited(leveled, `"spring_litres_per_hour": 120`, "\"spring_litres_per_hour\": {spring}")
+}

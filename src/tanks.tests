@@ -1,6 +1,6 @@
 // Days with large tanks and little water, through the real main.
 import server/scenarios
-import ./samples { file_with }
+import ./samples { edited, file_with, with_water }
 import ./transcripts { expect_plan, expect_rehearsal }
 
 with scenarios
@@ -10,10 +10,8 @@ const middle = `{"name": "Middle", "grams": 600000}`
 
 // The example's mill with only Ridge, 300 L of water, and more tanks listed after its own.
 fn ridge_alone(spring: Int, tanks: [Str]) -> Text {
-  file_with(`{"name": "Ridge", "variety": "Caturra", "grams": 662500, "picked": "11:00"}`)
-    .replace("1500", "300")
-    .replace(": 120", ": {spring}")
-    .replace("250000 }", "250000 }, {tanks.join(", ")}")
+  file = file_with(`{"name": "Ridge", "variety": "Caturra", "grams": 662500, "picked": "11:00"}`)
+  edited(with_water(file, litres: 300, spring: spring), "250000 }", "250000 }, {tanks.join(", ")}")
 }
 
 test "a lot that can't be planned with the largest tank is pulped without it" {
