@@ -1,6 +1,6 @@
 // Rehearsals in which the crew changes the day's lots, through the real main.
 import server/scenarios
-import ./samples { example_file, file_open_until, file_with, with_water }
+import ./samples { creek_alone, example_file, file_open_until, file_with, with_water }
 import ./transcripts { expect_rehearsal }
 
 with scenarios
@@ -410,8 +410,6 @@ test "a correction covers a begun lot, and is listed below its weighings" {
   expect_rehearsal(example_file, typed, shown, exit_code: 3)
 }
 
-const creek = `{ "name": "Creek", "variety": "Geisha", "grams": 180250, "picked": "12:00" }`
-
 test "a lot that's corrected in its tank is washed and spread as the new variety" {
   typed = """
     at 14:19
@@ -441,7 +439,7 @@ test "a lot that's corrected in its tank is washed and spread as the new variety
     Overlong fermentation: none
 
     """
-  expect_rehearsal(file_with(creek), typed, shown, exit_code: 0)
+  expect_rehearsal(creek_alone, typed, shown, exit_code: 0)
 }
 
 test "a withdrawn lot stays withdrawn when it's corrected, and every correction is listed" {
@@ -508,4 +506,41 @@ test "a name with a comma, a lot's own spelling and a lot that was left can all 
 
     """
   expect_rehearsal(file_with(ridge_and_dawn), typed, shown, exit_code: 3)
+}
+
+test "lots that have been sent to one tank can't be given another variety" {
+  typed = """
+    at 14:40
+    pulped 1
+    variety Gate, Bourbon
+    variety Ridge, Typica
+    variety Gate, CATURRA
+
+    """
+  shown = """
+    [Jan 06 14:00] Holding 300 kg of Hollow: not enough drying space.
+    [Jan 06 14:00] PULP 400 kg of Ridge (Caturra) into T1, using 400 L. Then type: pulped 1
+    [Jan 06 14:40] Batch 1 was pulped at Jan 06 14:40. Its washing turn: Jan 07 06:40.
+    [Jan 06 14:40] PULP 262.5 kg of Ridge + 90 kg of Gate (Caturra) into T2, using 353 L. Then type: pulped 2
+    [Jan 06 14:40] Refused: that would put two varieties in one tank.
+    [Jan 06 14:40] Refused: that would put two varieties in one tank.
+    [Jan 06 14:40] Gate is Caturra (was Caturra).
+    Record so far, at Jan 06 14:40
+    Ridge: 662.5 kg of Caturra, picked Jan 06 11:00
+      400 kg in batch 1, tank T1
+        pulped Jan 06 14:40, still in the tank, fermented 0m
+      262.5 kg in batch 2, tank T2, shared with Gate
+        being pulped since Jan 06 14:40
+    Creek: 180.25 kg of Geisha, picked Jan 06 12:00
+      180.25 kg not pulped yet
+    Gate: 90 kg of Caturra, picked Jan 06 12:30
+      corrected Jan 06 14:40, was Caturra
+      90 kg in batch 2, tank T2, shared with Ridge
+        being pulped since Jan 06 14:40
+    Hollow: 300 kg of Bourbon, picked Jan 06 13:00
+      300 kg not pulped: not enough drying space
+    Overlong fermentation: none
+
+    """
+  expect_rehearsal(example_file, typed, shown, exit_code: 3)
 }

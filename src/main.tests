@@ -1,6 +1,6 @@
 // These tests run the real main on a simulated machine.
-import server/scenarios { CommandResult, run_command }
-import ./samples { example_file }
+import server/scenarios { CommandResult, run_command, write_file }
+import ./samples { edited, example_file }
 
 fn with_tool(scene: fn()) {
   scenarios.run(main, autostart: false, files: [("day.json", example_file), ("bad", `{}`)], scene)
@@ -27,6 +27,22 @@ test "a day that can't be read exits with 2" with scenarios {
       == CommandResult { exit_code: 2, stderr: "wetmill: x: no such file or folder\n" }
     expect run_command("plan bad")
       == CommandResult { exit_code: 2, stderr: "wetmill: bad: \"opens\": is needed\n" }
+  })
+}
+
+test "limits that leave no time to wash in exit with 2" with scenarios {
+  with_tool(() => {
+    write_file("day.json", edited(example_file.utf8_lossy(), `"20h"`, `"16h30m"`))
+    reason = `"limits": ferment_at_most must be more than ferment_at_least plus spare`
+    expect run_command("plan day.json")
+      == CommandResult { exit_code: 2, stderr: "wetmill: day.json: {reason}\n" }
+  })
+}
+
+test "the record of a folder that isn't there exits with 2" with scenarios {
+  with_tool(() => {
+    expect run_command("record today")
+      == CommandResult { exit_code: 2, stderr: "wetmill: today: no day is there\n" }
   })
 }
 

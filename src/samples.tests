@@ -25,6 +25,10 @@ pub fn file_with(lots: Str) -> Text {
   example.cut_text(`"lots"`).0 + `"lots": [` + lots + `]}`
 }
 
+// The example's file with only Creek, which makes one batch.
+pub const creek_alone =
+  file_with(`{ "name": "Creek", "variety": "Geisha", "grams": 180250, "picked": "12:00" }`)
+
 // The example's file with other lots, and a time until which the day stays open.
 pub fn file_open_until(until: Str, lots: Str = "") -> Text {
   file_with(lots).trim_suffix(`}`) + `, "open_until": "` + until + `"}`

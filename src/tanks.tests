@@ -64,3 +64,22 @@ test "the largest tank is used if there's water for it" {
     """
   expect_plan(ridge_alone(100, [big]), shown)
 }
+
+test "a tank that's larger than the reservoir can wash is filled in part, and used again" {
+  var file =
+    file_with(`{"name": "Ridge", "variety": "Caturra", "grams": 400000, "picked": "11:00"}`)
+  file = edited(file, `"pulp_within": "8h"`, `"pulp_within": "24h"`)
+  file = edited(file, `"reservoir_litres": 2000`, `"reservoir_litres": 600`)
+  for tank in [`{ "name": "T2", "grams": 400000 }`, `{ "name": "T3", "grams": 250000 }`] {
+    file = edited(file, ",\n    {tank}", "")
+  }
+
+  shown = """
+    Plan at Jan 06 14:00, with 600 L of water and a spring of 120 L an hour:
+    Batch  Tank  Pulp          Wash          Coffee
+    -      T1    Jan 06 14:00  Jan 07 06:30  300 kg of Ridge (Caturra)
+    -      T1    Jan 07 07:43  Jan 07 23:53  100 kg of Ridge (Caturra)
+
+    """
+  expect_plan(with_water(file, litres: 600, spring: 120), shown)
+}
