@@ -1,5 +1,7 @@
 // Decides what to tell the crew as time passes and their reports come in. It uses no ports, so the
 // same rules serve a real day and a rehearsal.
+part worker/told_turns
+
 import json { Json }
 import ./admission
 import ./alerts
@@ -55,21 +57,8 @@ pub fn Worker.step(edit self, time: Minute, line: Str? = none) -> Text {
   if line is some(typed) and not typed.is_blank() { @hear(typed, edit said) }
   for alert in alerts.due_after(@mill, since) { @say(edit said, alert) }
   turns = @issue_tasks(edit said)
-  @announce_drift(turns, edit said)
+  @revise_from_last_told(turns, edit said)
   said
-}
-
-// Once a batch's pulping is confirmed, the crew knows its turn to within an hour, and whether it's
-// timely, overlong or without water in sight.
-spec fn Worker.is_known(self, turn: Turn) -> Bool {
-  if @mill.batches.get(turn.batch)?.stage is not some(:fermenting(_)) { return true }
-  @told.get(turn.batch) is some(told) and match (told.slot, turn.slot) {
-    (some(was), some(slot)) => {
-      -60 < slot.start - was.start < 60 and (slot.end > turn.limit) == (was.end > told.limit)
-    }
-    (none, none) => true
-    else => false
-  }
 }
 
 // The first step after a start. It repeats the open tasks, since the crew may not have seen them.
@@ -86,11 +75,7 @@ pub fn Worker.begin(edit self, time: Minute) -> Text {
     said += "The clock is behind. Time stands at {@mill.day.clock(@mill.now)} until it's set.\n"
   }
 
-  // The plan that's shown counts as telling. An older folder has no turns, and the last one that
-  // was saved may never have been printed.
-  var later = copy @mill
-  later.advance_to(time)
-  @told = Map.of(washing.rota(later).turns, turn => (turn.batch, turn))
+  @note_turns_shown_at(time)
   said += @step(time, "plan")
   said
 }
@@ -124,45 +109,7 @@ fn Worker.hear(edit self, line: Str, edit said: Text) {
     }
   }
 
-  @announce_turns(before, report, edit said)
-}
-
-// Tells of every turn that news of the water has moved. Nearly every confirmation shifts the later
-// turns by some minutes, so after one, it only tells of those that fall into trouble or out of it.
-fn Worker.announce_turns(edit self, before: [Turn], report: Report, edit said: Text) {
-  claim if said.is_empty() { (old said).is_empty() and identical(self, old self) }
-
-  for turn in washing.rota(@mill).turns {
-    was = before.first_where(earlier => earlier.batch == turn.batch) else continue
-    is_news = match report {
-      :water(_) | :spring(_) => turn != was
-      :done(_, batch, _) => batch != turn.batch and not turn.is_as_timely_as(was)
-      :lot(_) | :weigh(_, _) | :variety(_, _) | :withdraw(_) | :restore(_) | :plan => false
-    }
-
-    if is_news { @revise(turn, was, edit said) }
-  }
-}
-
-// Tells of every turn that's no longer near the one last told, whatever has moved it.
-fn Worker.announce_drift(edit self, turns: [Turn], edit said: Text) {
-  proved require every batch: Int { turns.count(turn => turn.batch == batch) <= 1 }
-  claim if said.is_empty() { (old said).is_empty() and identical(self, old self) }
-  claim identical(@mill, old @mill) and every turn in turns { @is_known(turn) }
-
-  for index, turn in turns {
-    invariant every done in turns[..index] { @is_known(done) }
-
-    if @mill.batches[turn.batch].stage is not :fermenting(_) { continue }
-    was = @told.get(turn.batch) else panic("a turn is told at its pulping, and at each start")
-    if not turn.is_near(was) { @revise(turn, was, edit said) }
-  }
-}
-
-fn Worker.revise(edit self, turn: Turn, was: Turn, edit said: Text) {
-  change = "{wording.turn(@mill, turn)} (was {wording.turn(@mill, was)})"
-  @say(edit said, "Revised washing turn for batch {turn.batch + 1}: {change}.")
-  @told[turn.batch] = turn
+  @revise_from_before_report(before, report, edit said)
 }
 
 fn Worker.announce_holds(edit self, plan: Plan, edit said: Text) {
@@ -311,13 +258,7 @@ fn Worker.confirm(edit self, work: Work, batch: Size, when: When, edit said: Tex
   @mill.confirm(batch, work, at)
 
   done = "Batch {batch + 1} was {work.confirmation} at {@mill.day.clock(at)}."
-  if washing.rota(@mill).turns.first_where(turn => turn.batch == batch) is some(turn) {
-    @say(edit said, "{done} Its washing turn: {wording.turn(@mill, turn)}.")
-    @told[batch] = turn
-  } else {
-    @say(edit said, done)
-  }
-
+  @say_with_turn(batch, done, edit said)
   if work is :wash { @say(edit said, wording.task(@mill, batch, :spread)) }
 }
 
