@@ -1,6 +1,6 @@
 // Decides what to tell the crew as time passes and their reports come in. It uses no ports, so the
 // same rules serve a real day and a rehearsal.
-part worker/told_turns
+part worker/told_holds, worker/told_turns
 
 import json { Json }
 import ./admission
@@ -21,10 +21,6 @@ pub type Worker {
   claim @held.size == @mill.day.lots.size
 
 pub Worker is Json { is_saved = true }
-
-// `why` is what first kept the lot out of the plan after the crew's last news of it, since in the
-// end every held lot just runs out of time. It's final once the limit for pulping has passed.
-pub data Held { why: Hold, is_final: Bool }
 
 const not_understood = "Not understood. " + reports.help
 
@@ -112,23 +108,6 @@ fn Worker.hear(edit self, line: Str, edit said: Text) {
   @revise_from_before_report(before, report, edit said)
 }
 
-fn Worker.announce_holds(edit self, plan: Plan, edit said: Text) {
-  claim if said.is_empty() { (old said).is_empty() and identical(self, old self) }
-
-  for lot, hold in plan.holds {
-    if @mill.waiting_grams(lot) == 0 { continue }
-    is_final = @mill.now >= @mill.day.pulp_by(lot)
-    held = hold.map(why => Held { why: @held[lot]?.why else why, is_final })
-    if held == @held[lot] { continue }
-
-    @held[lot] = held
-    match held {
-      some(Held { why, .. }) => @say(edit said, wording.hold(@mill, lot, why))
-      none => @say(edit said, "{@mill.day.lots[lot].name} is back in the plan.")
-    }
-  }
-}
-
 fn Worker.apply(edit self, report: Report, edit said: Text) {
   claim if fails or said.is_empty() { identical(self, old self) }
 
@@ -158,7 +137,7 @@ fn Worker.add_lot(edit self, arrival: Arrival, edit said: Text) {
   index = @held.size - 1
   lot = @mill.day.lots[index]
   coffee = "{weight(lot.grams)} of {lot.name} ({lot.variety})"
-  @say_standing(index, "Added {coffee}, picked {@mill.day.clock(lot.picked)}.", edit said)
+  @say_with_standing(index, "Added {coffee}, picked {@mill.day.clock(lot.picked)}.", edit said)
 }
 
 fn Worker.lot_named(self, name: Str) -> Size {
@@ -170,47 +149,25 @@ fn Worker.weigh(edit self, lot: Size, grams: Grams, edit said: Text) {
   @mill.weigh(lot, grams)
 
   answer = "{@mill.day.lots[lot].name} weighs {weight(grams)} (was {weight(was)})."
-  @say_amended(lot, answer, edit said)
+  @say_with_standing(lot, answer, edit said)
 }
 
 fn Worker.correct_variety(edit self, lot: Size, typed: Name, edit said: Text) {
   was = @mill.day.lots[lot].variety
   variety = @mill.day.spelling_of(typed, corrected_lot: lot)
   @mill.correct_variety(lot, variety)
-  @say_amended(lot, "{@mill.day.lots[lot].name} is {variety} (was {was}).", edit said)
-}
-
-// Answers a weighing or a correction. A lot that was already left keeps its reason.
-fn Worker.say_amended(edit self, lot: Size, answer: Str, edit said: Text) {
-  is_left = @held[lot] is not none and @mill.now >= @mill.day.pulp_by(lot)
-  if is_left { @say(edit said, answer) } else { @say_standing(lot, answer, edit said) }
+  @say_with_standing(lot, "{@mill.day.lots[lot].name} is {variety} (was {was}).", edit said)
 }
 
 fn Worker.withdraw(edit self, lot: Size, edit said: Text) {
   @mill.set_withdrawn(lot, true)
-  @held[lot] = none
+  @forget_hold(lot)
   @say(edit said, "Withdrew {wording.rest(@mill, lot)}.")
 }
 
 fn Worker.restore(edit self, lot: Size, edit said: Text) {
   @mill.set_withdrawn(lot, false)
-  @say_standing(lot, "Restored {wording.rest(@mill, lot)}.", edit said)
-}
-
-// Answers news of a lot, and says where that lot now stands, whatever the crew was told before.
-fn Worker.say_standing(edit self, lot: Size, answer: Str, edit said: Text) {
-  claim not said.is_empty()
-
-  plan = planner.plan(@mill)
-  if plan.runs.first_where(run => run.load.grams_of(lot) > 0) is some(run) {
-    @say(edit said, "{answer} Its pulping turn: {@mill.day.clock(run.pulp.start)}.")
-  } else {
-    @say(edit said, answer)
-  }
-
-  is_final = @mill.now >= @mill.day.pulp_by(lot)
-  @held[lot] = plan.holds[lot].map(why => Held { why, is_final })
-  if plan.holds[lot] is some(why) { @say(edit said, wording.hold(@mill, lot, why)) }
+  @say_with_standing(lot, "Restored {wording.rest(@mill, lot)}.", edit said)
 }
 
 // A time without a date is when the clocks last showed it.
