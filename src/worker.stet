@@ -1,6 +1,7 @@
 // Decides what to tell the crew as time passes and their reports come in. It uses no ports, so the
-// same rules serve a real day and a rehearsal.
-part worker/told_holds, worker/told_turns
+// same rules serve a real day and a rehearsal. This file steps the day, and passes each report to
+// the part that deals with it.
+part worker/lots, worker/tasks, worker/told_holds, worker/told_turns
 
 import json { Json }
 import ./admission
@@ -130,46 +131,6 @@ fn Worker.apply(edit self, report: Report, edit said: Text) {
   }
 }
 
-fn Worker.add_lot(edit self, arrival: Arrival, edit said: Text) {
-  @mill.add_lot(arrival.name, arrival.variety, arrival.grams, @minute_shown(arrival.picked))
-  @held.push(none)
-
-  index = @held.size - 1
-  lot = @mill.day.lots[index]
-  coffee = "{weight(lot.grams)} of {lot.name} ({lot.variety})"
-  @say_with_standing(index, "Added {coffee}, picked {@mill.day.clock(lot.picked)}.", edit said)
-}
-
-fn Worker.lot_named(self, name: Str) -> Size {
-  @mill.day.find_lot(name) else fail Refusal.no_such_lot
-}
-
-fn Worker.weigh(edit self, lot: Size, grams: Grams, edit said: Text) {
-  was = @mill.day.lots[lot].grams
-  @mill.weigh(lot, grams)
-
-  answer = "{@mill.day.lots[lot].name} weighs {weight(grams)} (was {weight(was)})."
-  @say_with_standing(lot, answer, edit said)
-}
-
-fn Worker.correct_variety(edit self, lot: Size, typed: Name, edit said: Text) {
-  was = @mill.day.lots[lot].variety
-  variety = @mill.day.spelling_of(typed, corrected_lot: lot)
-  @mill.correct_variety(lot, variety)
-  @say_with_standing(lot, "{@mill.day.lots[lot].name} is {variety} (was {was}).", edit said)
-}
-
-fn Worker.withdraw(edit self, lot: Size, edit said: Text) {
-  @mill.set_withdrawn(lot, true)
-  @forget_hold(lot)
-  @say(edit said, "Withdrew {wording.rest(@mill, lot)}.")
-}
-
-fn Worker.restore(edit self, lot: Size, edit said: Text) {
-  @mill.set_withdrawn(lot, false)
-  @say_with_standing(lot, "Restored {wording.rest(@mill, lot)}.", edit said)
-}
-
 // A time without a date is when the clocks last showed it.
 fn Worker.minute_shown(self, when: When) -> Int {
   match when {
@@ -208,40 +169,4 @@ fn Worker.minute_meant(self, work: Work, batch: Size, when: When) -> Minute {
 
   if minute > @mill.now { fail Refusal.not_yet }
   Minute.of(minute) else fail work.too_early
-}
-
-fn Worker.confirm(edit self, work: Work, batch: Size, when: When, edit said: Text) {
-  at = @minute_meant(work, batch, when)
-  @mill.confirm(batch, work, at)
-
-  done = "Batch {batch + 1} was {work.confirmation} at {@mill.day.clock(at)}."
-  @say_with_turn(batch, done, edit said)
-  if work is :wash { @say(edit said, wording.task(@mill, batch, :spread)) }
-}
-
-// The plan expects open tasks to end on time, but a machine or a tank is only used again once the
-// crew has confirmed that it's free. Returns the washing turns as they stand afterwards.
-fn Worker.issue_tasks(edit self, edit said: Text) -> List<Turn> {
-  claim if said.is_empty() { (old said).is_empty() and identical(self, old self) }
-  claim result == washing.rota(@mill).turns
-  claim every batch: Int { result.count(turn => turn.batch == batch) <= 1 }
-
-  var plan = planner.plan(@mill)
-  if plan.turns.first_where(turn => turn.slot?.start == @mill.now) is some(turn) {
-    if not @mill.is_busy_with(:wash) and @mill.batches[turn.batch].stage is :fermenting(_) {
-      @mill.start_washing(turn.batch)
-      @say(edit said, wording.task(@mill, turn.batch, :wash))
-      plan = planner.plan(@mill)
-    }
-  }
-
-  @announce_holds(plan, edit said)
-  run = plan.runs.first() else return plan.turns
-  if run.pulp.start > @mill.now { return plan.turns }
-  if @mill.is_busy_with(:pulp) or not @mill.is_tank_free(run.load.tank) { return plan.turns }
-
-  // allow(slow-guard): the plan is meant to be checked at each pulping.
-  admission.pulp_first_run(edit @mill, plan)
-  @say(edit said, wording.task(@mill, @mill.batches.size - 1, :pulp))
-  washing.rota(@mill).turns
 }
