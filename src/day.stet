@@ -106,9 +106,15 @@ pub fn Day.minutes_since(self, shown: time.TimeOfDay, now: Minute) -> Int {
   (now + @utc_offset - shown.hour * 60 - shown.minute).floor_mod(minutes_per_day)
 }
 
-// The minute at which the farm's clocks show this date and time.
-pub fn Day.minute_at(self, date: time.Date, shown: time.TimeOfDay) -> Int {
-  date.at(shown).ms().floor_div(60_000) - @utc_offset
+// A time that the crew typed, by the farm's clocks.
+pub type When = at(time.TimeOfDay) | on(time.Date, time.TimeOfDay)
+
+// A time without a date is when the clocks last showed it.
+pub fn Day.minute_shown(self, when: When, now: Minute) -> Int {
+  match when {
+    :at(shown) => now - @minutes_since(shown, now)
+    :on(date, shown) => date.at(shown).ms().floor_div(60_000) - @utc_offset
+  }
 }
 
 // How much lies on a bed once `total` grams have been given out. The beds before it fill first.

@@ -1,12 +1,12 @@
 // What the crew can type.
 import time
 import unicode
-import ./day { Name }
+import ./day { Name, When }
 import ./mill { Work }
 import ./units { Grams, Litres, parse_weight }
 
 pub type Report =
-  | done(work: Work, batch: Size, at: When)
+  | done(work: Work, batch: Size, at: When?)  // With no time, it was done just now.
   | water(Litres)
   | spring(Litres)
   | lot(Arrival)
@@ -17,9 +17,6 @@ pub type Report =
   | plan
 
 pub data Arrival { name: Name, variety: Name, grams: Grams, picked: When }
-
-// When a task was done or a lot was picked, by the farm's clocks.
-pub type When = just_now | at(time.TimeOfDay) | on(time.Date, time.TimeOfDay)
 
 pub const help = "Type pulped N, washed N or spread N (with HH:MM or YYYY-MM-DD HH:MM if it was "
   + "earlier), water LITRES, spring LITRES-AN-HOUR or plan. For a lot, type "
@@ -41,6 +38,7 @@ pub fn parse(line: Str) -> Report? {
     ["variety", ..] => parse_correction(after_first_word(line))
     ["withdraw", _, ..] => :withdraw(after_first_word(line))
     ["restore", _, ..] => :restore(after_first_word(line))
+    [word, number] => :done(try parse_work(word), try parse_batch(number), none)
     [word, number, ..] => {
       :done(try parse_work(word), try parse_batch(number), try parse_when(words[2..]))
     }
@@ -56,7 +54,6 @@ fn after_first_word(line: Str) -> Str {
 
 fn parse_arrival(text: Str) -> Arrival? {
   [name, variety, kilos, picked] = text.split(',').map(part => unicode.trim(part)) else return none
-  if picked.is_empty() { return none }
   Arrival {
     name: try Name.of(name),
     variety: try Name.of(variety),
@@ -74,7 +71,6 @@ fn parse_correction(text: Str) -> Report? {
 
 fn parse_when(words: [Str]) -> When? {
   match words {
-    [] => :just_now
     [clock] => :at(try time.TimeOfDay.parse(clock))
     [date, clock] => :on(try time.Date.parse(date), try time.TimeOfDay.parse(clock))
     else => none
@@ -89,10 +85,10 @@ fn parse_batch(digits: Str) -> Size? {
   Size.of(number - 1)
 }
 
-expect parse("  Washed\t3 ") == :done(:wash, 2, :just_now)
+expect parse("  Washed\t3 ") == :done(:wash, 2, none)
 
 expect parse("pulped 1 14:40")
-  == time.TimeOfDay.of(14, 40, 0).map(at => Report.done(:pulp, 0, :at(at)))
+  == time.TimeOfDay.of(14, 40, 0).map(at => Report.done(:pulp, 0, When.at(at)))
 
 expect parse("water 0") == :water(0) and parse("spring 45") == :spring(45)
 

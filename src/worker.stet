@@ -6,10 +6,10 @@ part worker/lots, worker/tasks, worker/told_holds, worker/told_turns
 import json { Json }
 import ./admission
 import ./alerts
-import ./day { Day, Name }
+import ./day { Day, Name, When }
 import ./mill { Mill, Refusal, TimeOutOfRange, Work }
 import ./planner { Hold, Plan }
-import ./reports { Arrival, Report, When }
+import ./reports { Arrival, Report }
 import ./units { Grams, Minute, minutes_per_day, weight }
 import ./washing { Turn }
 import ./wording
@@ -131,23 +131,16 @@ fn Worker.apply(edit self, report: Report, edit said: Text) {
   }
 }
 
-// A time without a date is when the clocks last showed it.
-fn Worker.minute_shown(self, when: When) -> Int {
-  match when {
-    :just_now => @mill.now
-    :on(date, shown) => @mill.day.minute_at(date, shown)
-    :at(shown) => @mill.now - @mill.day.minutes_since(shown, @mill.now)
-  }
-}
-
 // The minute that a confirmation speaks of. Once its task has been open for a day, a time without
 // a date could be either of two, and the wrong one would hide a day's fermentation. The same
 // goes for a time before a washing's order, once the shortest fermentation has been over for a day.
-fn Worker.minute_meant(self, work: Work, batch: Size, when: When) -> Minute {
+fn Worker.minute_meant(self, work: Work, batch: Size, when: When?) -> Minute {
   claim if succeeds { result <= @mill.now }
 
   // If the clocks showed that time at any minute while the task was open, that minute is chosen.
-  claim if succeeds and when is :at(shown) and @mill.batches.get(batch)?.open_task() is some(task) {
+  claim if succeeds
+      and when is some(:at(shown))
+      and @mill.batches.get(batch)?.open_task() is some(task) {
     every minute in task.issued..=@mill.now {
       time_of_day = (minute + @mill.day.utc_offset).floor_mod(24 * 60)
       if task.work == work and time_of_day == shown.hour * 60 + shown.minute { result == minute }
@@ -155,14 +148,15 @@ fn Worker.minute_meant(self, work: Work, batch: Size, when: When) -> Minute {
   }
 
   // A minute before a washing's order is only chosen if it's the one that could be meant.
-  claim if succeeds and when is :at(_) and work is :wash {
+  claim if succeeds and when is some(:at(_)) and work is :wash {
     if @mill.batches.get(batch)?.stage is some(:washing(pulped, issued)) and result < issued {
       result - 24 * 60 < pulped + @mill.day.limits.ferment_at_least
     }
   }
 
-  minute = @minute_shown(when)
-  if when is :at(_) and @mill.batches.get(batch)?.open_task() is some(task) and task.work == work {
+  typed = when else return @mill.now
+  minute = @mill.day.minute_shown(typed, @mill.now)
+  if typed is :at(_) and @mill.batches.get(batch)?.open_task() is some(task) and task.work == work {
     since = if minute < task.issued { @mill.earliest_end(batch) } else { task.issued }
     if @mill.now - since >= minutes_per_day { fail Refusal.needs_date }
   }

@@ -6,7 +6,8 @@ fn Worker.lot_named(self, name: Str) -> Size {
 }
 
 fn Worker.add_lot(edit self, arrival: Arrival, edit said: Text) {
-  @mill.add_lot(arrival.name, arrival.variety, arrival.grams, @minute_shown(arrival.picked))
+  picked = @mill.day.minute_shown(arrival.picked, @mill.now)
+  @mill.add_lot(arrival.name, arrival.variety, arrival.grams, picked)
   @held.push(none)
 
   index = @held.size - 1

@@ -38,7 +38,7 @@ fn is_time_to_pulp(mill: Mill, plan: Plan) -> Bool {
   run.pulp.start <= mill.now and not mill.is_busy_with(:pulp) and mill.is_tank_free(run.load.tank)
 }
 
-fn Worker.confirm(edit self, work: Work, batch: Size, when: When, edit said: Text) {
+fn Worker.confirm(edit self, work: Work, batch: Size, when: When?, edit said: Text) {
   at = @minute_meant(work, batch, when)
   @mill.confirm(batch, work, at)
 
