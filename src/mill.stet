@@ -1,9 +1,11 @@
 // Where every gram of the day's coffee is. This is all of the worker's state, and it only changes
 // by the methods here.
+part mill/confirming
+
 import json { Json }
-import ./day { Correction, Day, Lot, Name, Weighing }
+import ./day { Correction, Day, Lot, Machine, Name, Weighing, When }
 import ./ledger { Change, Ledger }
-import ./units { Grams, Litres, Minute }
+import ./units { Grams, Litres, Minute, minutes_per_day }
 import ./water { Reservoir }
 
 // Lots, tanks and batches are referred to by their positions in their lists.
@@ -35,12 +37,20 @@ pub type Stage =
 
 pub fn Batch.is_in_tank(self) -> Bool { @stage is :pulping(_) | :fermenting(_) | :washing(_, _) }
 
-// The tasks that the crew is given, the word that confirms each, and the answer to a time that's
-// before it can have been done.
-pub table Work | confirmation: Str | too_early: Refusal {
-  pulp         | "pulped"          | :before_issue
-  wash         | "washed"          | :before_shortest
-  spread       | "spread"          | :before_issue
+// The tasks that the crew is given, and the word that confirms each.
+pub table Work | confirmation: Str {
+  pulp         | "pulped"
+  wash         | "washed"
+  spread       | "spread"
+}
+
+// Spreading is done by hand, and takes no water.
+pub fn Work.machine(self, day: Day) -> Machine? {
+  match self {
+    :pulp => day.pulper
+    :wash => day.washer
+    :spread => none
+  }
 }
 
 pub data OpenTask { work: Work, issued: Minute }
@@ -409,59 +419,4 @@ pub fn Mill.start_washing(edit self, batch: Size) {
   :fermenting(pulped) = @batches[batch].stage else panic("only a fermenting batch is washed")
   if @now < pulped + @day.limits.ferment_at_least { panic("a batch isn't washed early") }
   @batches[batch].stage = :washing(pulped, @now)
-}
-
-// The earliest time that a batch's open task can be confirmed with. A washing may have been done at
-// its turn, and only ordered later.
-pub fn Mill.earliest_end(self, batch: Size) -> Int {
-  match @batches[batch].stage {
-    :pulping(issued) | :spreading(_, issued) => issued
-    :washing(pulped, _) => pulped + @day.limits.ferment_at_least
-    :fermenting(_) | :drying(_, _, _) => panic("these stages have no open task")
-  }
-}
-
-// Notes that the crew finished a task at the time `at`.
-pub fn Mill.confirm(edit self, batch: Size, work: Work, at: Minute) {
-  require at <= @now
-  claim if fails { identical(self, old self) }
-
-  // It's accepted just when that task is open and could have been done by that time, and then only
-  // that batch moves on.
-  claim succeeds
-    == (old @batches.get(batch) is some(was) and match was.stage {
-      :pulping(issued) => work is :pulp and issued <= at
-      :washing(pulped, _) => work is :wash and at - pulped >= @day.limits.ferment_at_least
-      :spreading(_, washed) => work is :spread and washed <= at
-      :fermenting(_) | :drying(_, _, _) => false
-    })
-
-  claim if succeeds {
-    @batches == (old @batches).with_item_at(batch, @batches[batch])
-      and match @batches[batch].stage {
-        :fermenting(pulped) => work is :pulp and pulped == at
-        :spreading(_, washed) => work is :wash and washed == at
-        :drying(_, _, spread) => work is :spread and spread == at
-        :pulping(_) | :washing(_, _) => false
-      }
-  }
-
-  if batch >= @batches.size { fail Refusal.no_such_batch }
-  task = @batches[batch].open_task() else fail Refusal.not_awaited
-  if task.work != work { fail Refusal.not_awaited }
-  if at < @earliest_end(batch) { fail work.too_early }
-
-  grams = @batches[batch].load.grams()
-  match @batches[batch].stage {
-    :pulping(_) => {
-      @draw(at, @day.pulper.litres_for(grams))
-      @batches[batch].stage = :fermenting(at)
-    }
-    :washing(pulped, _) => {
-      @draw(at, @day.washer.litres_for(grams))
-      @batches[batch].stage = :spreading(pulped, at)
-    }
-    :spreading(pulped, washed) => @batches[batch].stage = :drying(pulped, washed, at)
-    :fermenting(_) | :drying(_, _, _) => panic("these stages have no open task")
-  }
 }

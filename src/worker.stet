@@ -10,7 +10,7 @@ import ./day { Day, Name, When }
 import ./mill { Mill, Refusal, TimeOutOfRange, Work }
 import ./planner { Hold, Plan }
 import ./reports { Arrival, Report }
-import ./units { Grams, Minute, minutes_per_day, weight }
+import ./units { Grams, Minute, weight }
 import ./washing { Turn }
 import ./wording
 
@@ -129,38 +129,4 @@ fn Worker.apply(edit self, report: Report, edit said: Text) {
     :restore(name) => @restore(@lot_named(name), edit said)
     :plan => said += wording.overview(@mill, planner.plan(@mill))
   }
-}
-
-// The minute that a confirmation speaks of. Once its task has been open for a day, a time without
-// a date could be either of two, and the wrong one would hide a day's fermentation. The same
-// goes for a time before a washing's order, once the shortest fermentation has been over for a day.
-fn Worker.minute_meant(self, work: Work, batch: Size, when: When?) -> Minute {
-  claim if succeeds { result <= @mill.now }
-
-  // If the clocks showed that time at any minute while the task was open, that minute is chosen.
-  claim if succeeds
-      and when is some(:at(shown))
-      and @mill.batches.get(batch)?.open_task() is some(task) {
-    every minute in task.issued..=@mill.now {
-      time_of_day = (minute + @mill.day.utc_offset).floor_mod(24 * 60)
-      if task.work == work and time_of_day == shown.hour * 60 + shown.minute { result == minute }
-    }
-  }
-
-  // A minute before a washing's order is only chosen if it's the one that could be meant.
-  claim if succeeds and when is some(:at(_)) and work is :wash {
-    if @mill.batches.get(batch)?.stage is some(:washing(pulped, issued)) and result < issued {
-      result - 24 * 60 < pulped + @mill.day.limits.ferment_at_least
-    }
-  }
-
-  typed = when else return @mill.now
-  minute = @mill.day.minute_shown(typed, @mill.now)
-  if typed is :at(_) and @mill.batches.get(batch)?.open_task() is some(task) and task.work == work {
-    since = if minute < task.issued { @mill.earliest_end(batch) } else { task.issued }
-    if @mill.now - since >= minutes_per_day { fail Refusal.needs_date }
-  }
-
-  if minute > @mill.now { fail Refusal.not_yet }
-  Minute.of(minute) else fail work.too_early
 }

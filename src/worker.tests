@@ -197,6 +197,17 @@ test "a wrong line is answered, and changes nothing" {
   expect worker == before
 }
 
+test "a time that no task can have is refused for that, even if there's no such task" {
+  var worker = started([("a", 400_000)])
+  (line, reason) = each(
+    ("pulped 9 1970-01-01 00:01", "that time hasn't come yet"),
+    ("washed 1 1970-01-01 00:01", "that time hasn't come yet"),
+    ("spread 9 1969-12-31 23:59", "that's before the task was issued"),
+    ("washed 1 1969-12-31 23:59", "that's before its shortest fermentation was over"),
+  )
+  expect worker.answer(line) == ["Refused: {reason}."]
+}
+
 test "nothing is pulped before the mill opens" {
   var worker = Worker.new(Day { ..day_with([("a", 1000)]), opens: 60 }, 0)
   expect worker.step(59) == "" and worker.step(60).contains("PULP")

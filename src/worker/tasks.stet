@@ -39,7 +39,7 @@ fn is_time_to_pulp(mill: Mill, plan: Plan) -> Bool {
 }
 
 fn Worker.confirm(edit self, work: Work, batch: Size, when: When?, edit said: Text) {
-  at = @minute_meant(work, batch, when)
+  at: Int = if when is some(typed) { @mill.minute_meant(batch, work, typed) } else { @mill.now }
   @mill.confirm(batch, work, at)
 
   done = "Batch {batch + 1} was {work.confirmation} at {@mill.day.clock(at)}."
