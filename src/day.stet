@@ -94,7 +94,8 @@ pub fn Machine.litres_for(self, grams: Int) -> Int {
 pub fn Day.drying_grams(self) -> Int { @beds.sum(bed => bed.grams) }
 
 // The time by which all of a lot has to have been pulped.
-pub fn Day.pulp_by(self, lot: Size) -> Int { @lots[lot].picked + @limits.pulp_within }
+pub fn Limits.pulp_by(self, picked: Int) -> Int { picked + @pulp_within }
+pub fn Day.pulp_by(self, lot: Size) -> Int { @limits.pulp_by(@lots[lot].picked) }
 
 // Writes a time as the farm's clocks show it.
 pub fn Day.clock(self, minute: Int) -> Text {

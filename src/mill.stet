@@ -226,6 +226,13 @@ pub fn Mill.advance_to(edit self, time: Minute) {
   @now = time
 }
 
+// From the minute of its limit for pulping, no more of a lot can be pulped.
+pub fn Mill.has_reached_limit(self, lot: Size) -> Bool {
+  @is_too_late_for(picked: @day.lots[lot].picked)
+}
+
+fn Mill.is_too_late_for(self, picked: Int) -> Bool { @now >= @day.limits.pulp_by(picked) }
+
 pub fn Mill.add_lot(edit self, name: Name, variety: Name, grams: Grams, picked: Int) {
   claim if fails { identical(self, old self) }
   claim if succeeds {
@@ -237,7 +244,7 @@ pub fn Mill.add_lot(edit self, name: Name, variety: Name, grams: Grams, picked: 
   }
 
   if @day.find_lot(name) is not none { fail Refusal.name_taken }
-  if @now >= picked + @day.limits.pulp_within { fail Refusal.past_limit }
+  if @is_too_late_for(picked) { fail Refusal.past_limit }
   minute = Minute.of(picked) else fail TimeOutOfRange {}
 
   lot = Lot { name, variety: @day.spelling_of(variety), grams, picked: minute, added: @now }
@@ -303,7 +310,7 @@ pub fn Mill.set_withdrawn(edit self, lot: Size, is_withdrawn: Bool) {
       and @now < @day.lots[lot].picked + @day.limits.pulp_within)
   claim if fails { identical(self, old self) } else { @day.lots[lot].is_withdrawn == is_withdrawn }
 
-  if @unpulped[lot] == 0 or @now >= @day.pulp_by(lot) { fail Refusal.nothing_to_pulp }
+  if @unpulped[lot] == 0 or @has_reached_limit(lot) { fail Refusal.nothing_to_pulp }
   @day.lots[lot].is_withdrawn = is_withdrawn
 }
 

@@ -87,7 +87,7 @@ pub fn plan(mill: Mill) -> Plan {
     invariant every each in 0..mill.unpulped.size { is_all_or_nothing(draft, mill, each) }
 
     if draft.unplanned[lot] == 0 { continue }
-    holds[lot] = if mill.now >= mill.day.pulp_by(lot) {
+    holds[lot] = if mill.has_reached_limit(lot) {
       :too_late
     } else if draft.unplanned[lot] > draft.drying_grams {
       :drying_space

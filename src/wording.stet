@@ -47,7 +47,7 @@ pub fn rest(mill: Mill, lot: Size) -> Text {
 }
 
 pub fn hold(mill: Mill, lot: Size, why: Hold) -> Text {
-  verb = if mill.now < mill.day.pulp_by(lot) { "Holding" } else { "Leaving" }
+  verb = if mill.has_reached_limit(lot) { "Leaving" } else { "Holding" }
   "{verb} {rest(mill, lot)}: {why.reason}."
 }
 

@@ -35,7 +35,7 @@ pub fn Worker.is_finished(self) -> Bool {
   if @mill.day.open_until is some(until) and @mill.now < until { return false }
   @mill.batches.all(batch => batch.stage is :drying(_, _, _))
     and every lot in 0..@mill.day.lots.size {
-      @mill.waiting_grams(lot) == 0 or @mill.now >= @mill.day.pulp_by(lot)
+      @mill.waiting_grams(lot) == 0 or @mill.has_reached_limit(lot)
     }
 }
 

@@ -16,7 +16,7 @@ fn Worker.announce_holds(edit self, plan: Plan, edit said: Text) {
 }
 
 fn Worker.announce_hold(edit self, lot: Size, hold: Hold?, edit said: Text) {
-  is_final = @mill.now >= @mill.day.pulp_by(lot)
+  is_final = @mill.has_reached_limit(lot)
   held = hold.map(why => Held { why: @held[lot]?.why else why, is_final })
   if held == @held[lot] { return }
 
@@ -35,7 +35,7 @@ fn Worker.forget_hold(edit self, lot: Size) { @held[lot] = none }
 fn Worker.say_with_standing(edit self, lot: Size, answer: Str, edit said: Text) {
   claim not said.is_empty()
 
-  is_left = @held[lot] is not none and @mill.now >= @mill.day.pulp_by(lot)
+  is_left = @held[lot] is not none and @mill.has_reached_limit(lot)
   if is_left { return @say(edit said, answer) }
 
   plan = planner.plan(@mill)
