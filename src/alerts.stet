@@ -1,5 +1,5 @@
 // Warnings that come from the passing of time alone.
-import ./mill { Batch, Mill, OpenTask }
+import ./mill { Mill }
 import ./units { length }
 
 const reminder_interval = 30
@@ -9,7 +9,9 @@ pub fn due_after(mill: Mill, since: Int) -> List<Text> {
   var alerts = List<Text>()
   for index, batch in mill.batches {
     if batch.open_task() is some(task) {
-      due = due_time(mill, batch, task)
+      // A task that needs no machine is due as soon as it's issued.
+      machine = task.work.machine(mill.day)
+      due = machine?.due_time(batch.load.grams(), task.issued) else task.issued
       if reminders_by(mill.now, due) > reminders_by(since, due) {
         reply = "{task.work.confirmation} {index + 1}"
         alerts.push("Still waiting for \"{reply}\", {length(mill.now - task.issued)} on.")
@@ -25,14 +27,6 @@ pub fn due_after(mill: Mill, since: Int) -> List<Text> {
   }
 
   alerts
-}
-
-fn due_time(mill: Mill, batch: Batch, task: OpenTask) -> Int {
-  task.issued + match task.work {
-    :pulp => mill.day.pulper.minutes_for(batch.load.grams())
-    :wash => mill.day.washer.minutes_for(batch.load.grams())
-    :spread => 0
-  }
 }
 
 fn reminders_by(time: Int, due: Int) -> Int { max(time - due, 0) / reminder_interval }

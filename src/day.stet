@@ -91,6 +91,9 @@ pub fn Machine.litres_for(self, grams: Int) -> Int {
   (grams * @litres_per_tonne).ceil_div(1_000_000)
 }
 
+// When the machine should be done with a load, if it starts as the task is issued.
+pub fn Machine.due_time(self, grams: Int, issued: Int) -> Int { issued + @minutes_for(grams) }
+
 pub fn Day.drying_grams(self) -> Int { @beds.sum(bed => bed.grams) }
 
 // The time by which all of a lot has to have been pulped.

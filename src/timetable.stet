@@ -41,7 +41,7 @@ pub fn Timetable.needing_no_water(self) -> Timetable {
 
 // When a task that's under way is expected to end. An overdue one may end at any minute.
 pub fn expected_end(machine: Machine, grams: Int, issued: Int, now: Int) -> Int {
-  due = issued + machine.minutes_for(grams)
+  due = machine.due_time(grams, issued)
   if now <= due { due } else { now + 1 }
 }
 

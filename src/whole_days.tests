@@ -7,7 +7,6 @@ import ./planner
 import ./record
 import ./units { Grams, length, weight }
 import ./washing
-import ./wording
 import ./worker { Worker }
 
 type Few = Int where 0 <= it <= 9
@@ -156,7 +155,7 @@ fn Farm.check_turns(self) {
   for turn in washing.rota(@worker.mill).turns {
     if not @pulped_at.has(turn.batch + 1) { continue }
     told = @turns.get(turn.batch + 1) else panic("it was given a turn")
-    expect told.contains("overlong") == wording.turn(@worker.mill, turn).contains("overlong")
+    expect told.contains("overlong") == (turn.slot is some(own) and own.end > turn.limit)
     match turn.slot {
       some(slot) => expect read_start(told) is some(start) and (slot.start - start).abs() < 60
       none => expect told == "no water in sight"

@@ -25,20 +25,23 @@ pub fn beds(mill: Mill, batch: Size) -> Text {
 pub fn task(mill: Mill, batch: Size, work: Work) -> Text {
   load = mill.batches[batch].load
   (coffee, tank) = (contents(mill, load), mill.day.tanks[load.tank].name)
-  order = match work {
-    :pulp => "{coffee} into {tank}, using {mill.day.pulper.litres_for(load.grams())} L"
-    :wash => "{coffee} in {tank}, using {mill.day.washer.litres_for(load.grams())} L"
+  var order = match work {
+    :pulp => "{coffee} into {tank}"
+    :wash => "{coffee} in {tank}"
     :spread => "{coffee} on {beds(mill, batch)}"
+  }
+
+  if work.machine(mill.day) is some(machine) {
+    order += ", using {machine.litres_for(load.grams())} L"
   }
 
   "{work.name.upper_ascii()} {order}. Then type: {work.confirmation} {batch + 1}"
 }
 
 pub fn turn(mill: Mill, planned: Turn) -> Text {
-  slot = planned.slot else return "no water in sight"
+  (some(slot), some(over)) = (planned.slot, planned.minutes_over()) else return "no water in sight"
   start = mill.day.clock(slot.start)
-  if slot.end <= planned.limit { return start }
-  "{start}, overlong by {length(slot.end - planned.limit)}"
+  if over == 0 { start } else { "{start}, overlong by {length(over)}" }
 }
 
 // What hasn't been pulped of a lot, as in "262.5 kg of Ridge".
