@@ -4,7 +4,7 @@ import ./day { Day }
 import ./mill { Load, Mill, Portion }
 import ./timetable { Slot, Timetable }
 import ./units { Grams }
-import ./washing { Turn }
+import ./washing { Rota, Turn }
 
 // A load that hasn't been issued yet, and its times at the two machines.
 pub data Run { load: Load, pulp: Slot, wash: Slot }
@@ -30,6 +30,17 @@ data Draft {
   largest_batch: Int,
   unplanned: List<Int>,
   runs: List<Run> = [],
+}
+
+// Starts with no runs, and with the bookings of the coffee that's already in tanks.
+fn Draft.new(mill: Mill, rota: Rota) -> Draft {
+  Draft {
+    timetable: rota.timetable,
+    tanks_free_at: tanks_free_at(mill, rota.turns),
+    drying_grams: mill.free_drying_grams(),
+    largest_batch: largest_batch(mill.day),
+    unplanned: List.filled_by(mill.unpulped.size, lot => mill.waiting_grams(lot)),
+  }
 }
 
 spec fn grams_in(load: Load, lot: Int) -> Int {
@@ -68,14 +79,7 @@ pub fn plan(mill: Mill) -> Plan {
   }
 
   rota = washing.rota(mill)
-  var draft = Draft {
-    timetable: rota.timetable,
-    tanks_free_at: tanks_free_at(mill, rota.turns),
-    drying_grams: mill.free_drying_grams(),
-    largest_batch: largest_batch(mill.day),
-    unplanned: List.filled_by(mill.unpulped.size, lot => mill.waiting_grams(lot)),
-  }
-
+  var draft = Draft.new(mill, rota)
   var holds = List<Hold?>.filled(mill.unpulped.size, none)
   order = lots_in_order(mill)
   for position, lot in order {
@@ -161,10 +165,14 @@ fn largest_batch(day: Day) -> Int {
 
 // If a lot fits in this draft and not in the real one, water is what it lacks.
 fn Draft.needing_no_water(self, day: Day) -> Draft {
-  var dry = day
-  dry.pulper.litres_per_tonne = 0
-  dry.washer.litres_per_tonne = 0
-  Draft { ..self, timetable: @timetable.needing_no_water(), largest_batch: largest_batch(dry) }
+  var waterless = day
+  waterless.pulper.litres_per_tonne = 0
+  waterless.washer.litres_per_tonne = 0
+  Draft {
+    ..self,
+    timetable: @timetable.needing_no_water(),
+    largest_batch: largest_batch(waterless),
+  }
 }
 
 // Whether grams have only moved from `unplanned` into runs, and each lot but `host` moved whole.
@@ -177,8 +185,9 @@ spec fn Draft.has_planned_from(self, before: Draft, host: Int) -> Bool {
   }
 }
 
-// The tanks that one try at a lot may use, and the largest that it has picked so far.
-data Tanks { smaller_than: Int, largest_picked: Int = 0 }
+// What a search among the tanks found, and the size of the largest tank that it picked on the way,
+// whether or not that worked out. The size is 0 if it picked none.
+data Search<T> { found: T?, largest_picked: Int }
 
 // Plans all that's left of a lot, if it can. A large batch needs its water all at once, so if every
 // tank won't do, it's tried without the largest size, then without the next too, and so on.
@@ -193,39 +202,42 @@ fn Draft.with_lot(self, mill: Mill, lot: Size) -> Draft? {
     after.has_planned_from(self, lot) and after.unplanned[lot] <= 0
   }
 
-  var tanks = Tanks { smaller_than: Int.max_value() }
+  var smaller_than = Int.max_value()
   loop {
-    if @divided(mill, lot, edit tanks) is some(draft) { return draft }
-    if tanks.largest_picked == 0 { return none }
+    Search { found, largest_picked } = @divided(mill, lot, smaller_than)
+    if found is not none or largest_picked == 0 { return found }
 
     // Leaving out only sizes that it never picked would just repeat that try.
-    tanks = Tanks { smaller_than: tanks.largest_picked }
+    smaller_than = largest_picked
   }
 }
 
-// Divides what's left of a lot among tanks, or returns none if any part of it can't be booked.
-fn Draft.divided(self, mill: Mill, lot: Size, edit tanks: Tanks) -> Draft? {
+// Divides what's left of a lot among the tanks below a size. It finds nothing if any part of the
+// lot can't be booked.
+fn Draft.divided(self, mill: Mill, lot: Size, smaller_than: Int) -> Search<Draft> {
   require lot < @unplanned.size
   proved require every run in @runs { is_unmixed(mill.day, run.load) }
-  claim if result is some(after) {
+  claim if result.found is some(after) {
     every run in after.runs { is_unmixed(mill.day, run.load) }
   }
 
-  claim if result is some(after) {
+  claim if result.found is some(after) {
     after.has_planned_from(self, lot) and after.unplanned[lot] <= 0
   }
 
-  var draft = copy self
+  var draft = copy self, largest_picked = 0
   while draft.unplanned[lot] > 0 {
     invariant draft.has_planned_from(self, lot)
     invariant every booked in draft.runs { is_unmixed(mill.day, booked.load) }
 
-    run = try draft.next_run(mill, lot, edit tanks)
+    next = draft.next_run(mill, lot, smaller_than)
+    largest_picked = max(largest_picked, next.largest_picked)
+    run = next.found else return Search { found: none, largest_picked }
     is_last = run.load.grams() == draft.unplanned[lot]
     draft.book(if is_last { draft.topped_up(mill, lot, run) } else { run })
   }
 
-  draft
+  Search { found: draft, largest_picked }
 }
 
 // Fills the room that a lot's last portion leaves with other lots of its variety. Each has to fit
@@ -271,23 +283,24 @@ spec fn Draft.is_portion_of(self, load: Load, lot: Int) -> Bool {
 
 // Finds the earliest run for the lot's next portion. The best tank depends on which are empty, so
 // it's chosen afresh each time that another is washed out.
-fn Draft.next_run(self, mill: Mill, lot: Size, edit tanks: Tanks) -> Run? {
-  claim if result is some(run) { @is_portion_of(run.load, lot) }
+fn Draft.next_run(self, mill: Mill, lot: Size, smaller_than: Int) -> Search<Run> {
+  claim if result.found is some(run) { @is_portion_of(run.load, lot) }
 
   day = mill.day
-  var from = max(max(mill.now, day.opens), Int(day.lots[lot].picked))
+  var from = max(max(mill.now, day.opens), Int(day.lots[lot].picked)), largest_picked = 0
   if @timetable.booked_until(:pulper) is some(end) { from = max(from, end) }
   while from < day.pulp_by(lot) {
     next_emptied = @tanks_free_at.filter(time => time > from).min() else day.pulp_by(lot)
-    if @best_load(day, lot, from, tanks.smaller_than) is some(load) {
-      tanks.largest_picked = max(tanks.largest_picked, day.tanks[load.tank].grams)
-      if @first_run(day, load, from, next_emptied) is some(run) { return run }
+    if @best_load(day, lot, from, smaller_than) is some(load) {
+      largest_picked = max(largest_picked, day.tanks[load.tank].grams)
+      found = @first_run(day, load, from, next_emptied)
+      if found is not none { return Search { found, largest_picked } }
     }
 
     from = next_emptied
   }
 
-  none
+  Search { found: none, largest_picked }
 }
 
 // Of the tanks that are empty at `time` and small enough, picks the one that takes the most of the

@@ -208,7 +208,13 @@ test "new lots never cost a begun one its place in the plan" (
 type Digit = Int where 0 <= it <= 9
 
 // The example's mill with more tanks, ample beds and little water. Each lot is its own variety.
-fn dry_day(sizes: [Digit], lots: [Digit], litres: Digit, spring: Digit, pulp_within: Digit) -> Day {
+fn low_water_day(
+  sizes: [Digit],
+  lots: [Digit],
+  litres: Digit,
+  spring: Digit,
+  pulp_within: Digit,
+) -> Day {
   var day = day_with(lots.map(size => ("a", Grams(300_000 + size * 70_000))))
   for edit lot in day.lots { lot.variety = lot.name }
   for index, size in sizes {
@@ -229,7 +235,7 @@ test "a lot that fits the smaller tanks is never held because larger ones are li
   spring: Digit,
   pulp_within: Digit,
 ) {
-  day = dry_day(sizes, [size], litres, spring, pulp_within)
+  day = low_water_day(sizes, [size], litres, spring, pulp_within)
   is_planned = first_plan(day).holds == [none]
   for largest in day.tanks {
     smaller = Day { ..day, tanks: day.tanks.filter(tank => tank.grams <= largest.grams) }
@@ -244,20 +250,12 @@ test "a lot takes the first try that fits, as if no size were skipped" (
   spring: Digit,
   pulp_within: Digit,
 ) {
-  day = dry_day(sizes, lots, litres, spring, pulp_within)
+  day = low_water_day(sizes, lots, litres, spring, pulp_within)
   mill = Mill.new(day, 0)
-  var draft = Draft {
-    timetable: Timetable.new(mill),
-    tanks_free_at: List.filled(day.tanks.size, 0),
-    drying_grams: day.drying_grams(),
-    largest_batch: largest_batch(day),
-    unplanned: mill.unpulped,
-  }
-
+  var draft = Draft.new(mill, washing.rota(mill))
   for lot in 0..lots.size {
     for largest in day.tanks.map(tank => tank.grams).sorted().reversed() {
-      var tanks = Tanks { smaller_than: largest + 1 }
-      draft = draft.divided(mill, lot, edit tanks) else continue
+      draft = draft.divided(mill, lot, smaller_than: largest + 1).found else continue
       break
     }
   }
@@ -266,7 +264,7 @@ test "a lot takes the first try that fits, as if no size were skipped" (
 }
 
 test "each lot starts with every tank" {
-  var day = dry_day([7], [5, 5], 2, 3, 0)
+  var day = low_water_day([7], [5, 5], 2, 3, 0)
   day.limits.pulp_within = 300
   day.lots[1].picked = 5000  // The reservoir is full by then.
   expect first_plan(day).fillings() == [(0, 400_000), (2, 250_000), (3, 650_000)]

@@ -33,10 +33,10 @@ pub fn Timetable.new(mill: Mill) -> Timetable {
 
 // Returns the same bookings, but any that are added take no water.
 pub fn Timetable.needing_no_water(self) -> Timetable {
-  var dry = self
-  dry.pulper.machine.litres_per_tonne = 0
-  dry.washer.machine.litres_per_tonne = 0
-  dry
+  var waterless = self
+  waterless.pulper.machine.litres_per_tonne = 0
+  waterless.washer.machine.litres_per_tonne = 0
+  waterless
 }
 
 // When a task that's under way is expected to end. An overdue one may end at any minute.
