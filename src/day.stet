@@ -1,4 +1,5 @@
-// What the farmer says about a day: its lots, the equipment and the timing limits.
+// A day's lots, equipment and timing limits, and the farm's clocks. They start as the farmer's file
+// gives them, and the lots then keep the crew's changes too. `Day.as_filed` leaves those out.
 import time
 import unicode
 import zone

@@ -1,5 +1,5 @@
-// Where every gram of the day's coffee is. This is all of the worker's state, and it only changes
-// by the methods here.
+// Where every gram of the day's coffee is, and how much water there is. A Mill only changes by its
+// own methods. The Worker holds one, beside its memory of what the crew was told.
 part mill/confirming
 
 import json { Json }
@@ -83,13 +83,16 @@ pub table Refusal | reason: Str {
 // A typed date is beyond the range of a Minute.
 pub data TimeOutOfRange {}
 
+// `ledger` rules the water. `reservoir` is what the ledger comes to at `now`, and is kept so that a
+// plan needn't work it out. It's rebuilt from the ledger whenever a task's water is taken out. A
+// day that was saved before ledgers were kept opens one from its reservoir, at its next change.
 pub type Mill {
   pub readonly day: Day,
   pub readonly now: Minute,
   pub readonly reservoir: Reservoir,
   pub readonly unpulped: List<Int>,  // For each lot, the grams that aren't in a batch.
   pub readonly batches: List<Batch> = [],
-  ledger: Ledger? = none,  // It's only none in a day that was saved before ledgers were kept.
+  ledger: Ledger? = none,  // It's only none in such an older day.
 }
   // A lot's portions, with what hasn't been pulped, add up to its latest weight.
   claim @unpulped.size == @day.lots.size

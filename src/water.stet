@@ -40,6 +40,8 @@ data Event { at: Int, kind: EventKind, drops: Int }
 type EventKind = starts | ends
 
 // The reservoir from `now` on, with the draws that have been promised. `events` is in time order.
+// A forecast is copied for every trial of a start, so it keeps two numbers for the tasks under way,
+// and not a list of them, which would cost an allocation each time. Their ends are in `events`.
 pub type Forecast {
   now: Int,
   reservoir: Reservoir,
