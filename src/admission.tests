@@ -1,3 +1,4 @@
+import ./crew { confirm_first_pulping, longest_ends_at, second_pulped_at, wash_turn }
 import ./samples { day_with }
 import ./water { Forecast }
 import ./worker { Worker }
@@ -120,15 +121,18 @@ test "a batch in a tank has to have one turn, between the limits on its fermenta
 
 test "a batch may be overlong for want of the washer, if it's washed as soon as that's free" {
   var day = day_with([("a", 400_000), ("b", 400_000), ("c", 1000)])
-  day.lots[2].picked = 1300
+  now = longest_ends_at + 60  // The first washing is still open, and the second is overlong.
+  day.lots[2].picked = now
   var worker = Worker.new(day, 0)
-  _ = worker.step(0) + worker.step(40, "pulped 1") + worker.step(80, "pulped 2") + worker.step(1000)
+  _ = worker.step(0) + confirm_first_pulping(edit worker)
+  _ = worker.step(second_pulped_at, "pulped 2") + worker.step(wash_turn)
   var mill = worker.mill
-  mill.advance_to(1300)
+  mill.advance_to(now)
 
   var plan = planner.plan(mill)
-  expect plan.turns[0].slot == Slot { start: 1301, end: 1331 } and covers_first_run(mill, plan)
-  plan.turns[0].slot = Slot { start: 1301, end: 1331 }.moved(each(-1, 1))
+  next_minute = Slot { start: now + 1, end: now + 31 }
+  expect plan.turns[0].slot == next_minute and covers_first_run(mill, plan)
+  plan.turns[0].slot = next_minute.moved(each(-1, 1))
   expect not covers_first_run(mill, plan)
 }
 
