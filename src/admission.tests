@@ -1,5 +1,5 @@
 import ./crew { confirm_first_pulping, longest_ends_at, second_pulped_at, wash_turn }
-import ./samples { day_with }
+import ./samples { UpTo8, day_with }
 import ./water { Forecast }
 import ./worker { Worker }
 
@@ -136,14 +136,12 @@ test "a batch may be overlong for want of the washer, if it's washed as soon as 
   expect not covers_first_run(mill, plan)
 }
 
-type Few = Int where 0 <= it <= 8
-
 test "the sums agree with the forecast" (
-  litres: Few,
-  room: Few,
-  spring: Few,
-  in_use: [(Few, Few); 2],
-  wishes: [(Few, Few, Few); 5],
+  litres: UpTo8,
+  room: UpTo8,
+  spring: UpTo8,
+  in_use: [(UpTo8, UpTo8); 2],
+  wishes: [(UpTo8, UpTo8, UpTo8); 5],
 ) {
   reservoir = Reservoir { capacity: litres + room, drops: litres * 60, spring: spring * 7 }
   var forecast = Forecast.new(0, reservoir), promised = List<Draw>()

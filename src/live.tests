@@ -6,8 +6,8 @@ import server/scenarios {
   CommandResult, HostProcess, becomes_true, main_host, move_clock, power_loss, read_file,
   run_command, set_disk_fault, start_command, wait, write_file,
 }
-import ./main
 import ./samples { example_file, file_open_until, with_water }
+import ./transcripts { with_tool }
 import ./units { length }
 
 with scenarios
@@ -17,10 +17,6 @@ fn opening_now(file: Str) -> Text {
 }
 
 const day_file = opening_now(example_file.utf8_lossy())
-
-fn with_tool(scene: fn()) {
-  scenarios.run(main.main, autostart: false, files: [("day.json", day_file)], scene)
-}
 
 fn says(process: HostProcess, text: Str) -> Bool {
   becomes_true(20s, () => process.stdout().contains(text))
@@ -33,7 +29,7 @@ fn start_day() -> HostProcess {
 }
 
 test "the worker follows the clock and the crew at once, to the end of the day" {
-  with_tool(() => {
+  with_tool(day_file, () => {
     process = start_day()
     for batch in 1..=3 {
       process.type_text("pulped {batch}\n")
@@ -57,7 +53,7 @@ test "the worker follows the clock and the crew at once, to the end of the day" 
 }
 
 test "a reminder comes with nothing typed" {
-  with_tool(() => {
+  with_tool(day_file, () => {
     process = start_day()
     wait(70m)
     expect says(process, `[Mar 01 15:10] Still waiting for "pulped 1"`)
@@ -65,7 +61,7 @@ test "a reminder comes with nothing typed" {
 }
 
 test "after a power cut, open tasks are repeated and not issued again" {
-  with_tool(() => {
+  with_tool(day_file, () => {
     first = start_day()
     first.type_text("pulped 1\n")
     expect says(first, "pulped 2")
@@ -80,7 +76,7 @@ test "after a power cut, open tasks are repeated and not issued again" {
 }
 
 test "a washing that was done during a power cut is recorded at its true time" {
-  with_tool(() => {
+  with_tool(day_file, () => {
     expect run_command("run day.json today", input: "pulped 1\n").exit_code == 3
     power_loss()
     move_clock(23h)
@@ -93,7 +89,7 @@ test "a washing that was done during a power cut is recorded at its true time" {
 }
 
 test "the record shows a batch that turned overlong while the worker was stopped" {
-  with_tool(() => {
+  with_tool(day_file, () => {
     expect run_command("run day.json today", input: "pulped 1\n").exit_code == 3
     move_clock(23h)
     expect run_command("record today").stdout.contains("  Batch 1, by 3h00m: 400 kg of Ridge")
@@ -102,7 +98,7 @@ test "the record shows a batch that turned overlong while the worker was stopped
 
 test "the record is of the present, whether or not a worker runs, and changes nothing" {
   (is_running, minutes) = (each(false, true), each(1, 1200, 1201, 1560, 5000))
-  with_tool(() => {
+  with_tool(day_file, () => {
     // With no water, the batch stays in its tank, and the worker has hardly anything to say.
     lines = "spring 0\nwater 0\npulped 1\n"
     expect run_command("run day.json today", input: lines).exit_code == 3
@@ -122,7 +118,7 @@ test "the record is of the present, whether or not a worker runs, and changes no
 }
 
 test "the record gives a reason for each lot whose limit passed while the worker was stopped" {
-  with_tool(() => {
+  with_tool(day_file, () => {
     expect run_command("run day.json today").exit_code == 3
     move_clock(7h)
     shown = run_command("record today").stdout
@@ -152,7 +148,7 @@ test "every kind of report outlasts a power cut that comes just after it's ackno
       "of a, picked Mar 01 12:00\n  corrected Mar 02 06:00, was G",
     ),
   )
-  with_tool(() => {
+  with_tool(day_file, () => {
     expect run_command("run day.json today", input: "pulped 1\npulped 2\n").exit_code == 3
     move_clock(16h)
     process = start_day()
@@ -169,7 +165,7 @@ test "a withdrawal or a restoring outlasts a power cut that comes just after it'
     ("withdraw Gate\n", "Withdrew", "  90 kg not pulped: withdrawn"),
     ("withdraw Gate\nrestore Gate\n", "Restored", "  90 kg not pulped yet"),
   )
-  with_tool(() => {
+  with_tool(day_file, () => {
     process = start_day()
     process.type_text(lines)
     expect shown_after_power_cut(process, answer).contains(trace)
@@ -177,7 +173,7 @@ test "a withdrawal or a restoring outlasts a power cut that comes just after it'
 }
 
 test "a task that the clock brings outlasts a power cut" {
-  with_tool(() => {
+  with_tool(day_file, () => {
     process = start_day()
     process.type_text("pulped 1\n")
     expect says(process, "Batch 1 was pulped")
@@ -188,7 +184,7 @@ test "a task that the clock brings outlasts a power cut" {
 }
 
 test "whatever fails, all that the crew was told has been saved" {
-  with_tool(() => {
+  with_tool(day_file, () => {
     var told = ""
     simulate(() => {
       told = run_command("run day.json today", input: "pulped 1\npulped 2\nspring 121\n").stdout
@@ -211,7 +207,7 @@ test "whatever fails, all that the crew was told has been saved" {
 }
 
 test "a confirmation that can't be saved isn't acknowledged" {
-  with_tool(() => {
+  with_tool(day_file, () => {
     process = start_day()
     set_disk_fault(:full)
     process.type_text("pulped 1\n")
@@ -220,7 +216,7 @@ test "a confirmation that can't be saved isn't acknowledged" {
 }
 
 test "of two workers started at once one runs, and the record can be read beside it" {
-  with_tool(() => simulate(only: [], () => {
+  with_tool(day_file, () => simulate(only: [], () => {
     both = tasks.map_index(2, _ => start_command("run day.json today"))
     expect becomes_true(20s, () => both.any(process => process.stdout().contains("PULP")))
     expect becomes_true(20s, () => both.count(process => process.exit_code() == 2) == 1)
@@ -237,7 +233,7 @@ test "of two workers started at once one runs, and the record can be read beside
 }
 
 test "a worker whose folder is renamed doesn't save over the day that takes its name" {
-  with_tool(() => {
+  with_tool(day_file, () => {
     write_file("other.json", day_file.replace("Ridge", "Upper"))
     first = start_day()
     main_host().run_function(() => io.rename("today", "yesterday"))
@@ -275,7 +271,7 @@ fn swap_folder(swap: Swap) -> Text? {
 
 test "whenever a worker's folder is swapped for another, neither loses what it acknowledged" {
   (swap, operation) = (each(Swap.all), each(1..=60))
-  with_tool(() => {
+  with_tool(day_file, () => {
     write_file("other.json", day_file.replace("Ridge", "Upper"))
     expect run_command("run day.json today").exit_code == 3
     (first, swapped) = sim.pause_at_file_operation(
@@ -309,7 +305,7 @@ test "whenever a worker's folder is swapped for another, neither loses what it a
 }
 
 test "a clock that's behind is pointed out" {
-  with_tool(() => {
+  with_tool(day_file, () => {
     expect run_command("run day.json today").exit_code == 3
     move_clock(-2h)
     expect says(start_day(), "The clock is behind. Time stands at Mar 01 14:00")
@@ -317,7 +313,7 @@ test "a clock that's behind is pointed out" {
 }
 
 test "a day that's first started after every limit for pulping is saved, and says why" {
-  with_tool(() => {
+  with_tool(day_file, () => {
     move_clock(each(7h, 24h))  // The last lot's limit is 7 hours after the opening.
     first = run_command("run day.json today")
     expect first.exit_code == 0 and first.stdout.contains("Final record")
@@ -331,7 +327,7 @@ test "a day that's first started after every limit for pulping is saved, and say
 }
 
 test "a day whose limits pass while the worker is stopped keeps the reasons that it gave" {
-  with_tool(() => {
+  with_tool(day_file, () => {
     write_file("day.json", with_water(day_file, litres: 0, spring: 0))
     expect run_command("run day.json today").exit_code == 3
     move_clock(24h)
@@ -341,7 +337,7 @@ test "a day whose limits pass while the worker is stopped keeps the reasons that
 }
 
 test "a folder with another day, a damaged one or none is refused, and left as it is" {
-  with_tool(() => {
+  with_tool(day_file, () => {
     expect run_command("record today")
       == CommandResult { exit_code: 2, stderr: "wetmill: today: no day is there\n" }
     expect run_command("run day.json today").exit_code == 3
@@ -359,7 +355,7 @@ test "a folder with another day, a damaged one or none is refused, and left as i
 }
 
 test "a saved day that can't be read isn't taken for a missing one" {
-  with_tool(() => {
+  with_tool(day_file, () => {
     write_file("today/state.json/x", "")
     result = run_command(each("record today", "run day.json today"))
     expect result.exit_code == 1 and result.stdout == "" and result.stderr.contains("state.json")
@@ -367,7 +363,7 @@ test "a saved day that can't be read isn't taken for a missing one" {
 }
 
 test "a saved day whose weights don't add up is refused" {
-  with_tool(() => {
+  with_tool(day_file, () => {
     expect run_command("run day.json today").exit_code == 3
     saved = read_file("today/state.json") else panic("it was saved")
     write_file("today/state.json", saved.replace("262500", "262501"))
@@ -382,7 +378,7 @@ test "a saved day whose ledger can't be followed is refused" {
     (`"at":30064860`, `"at":30064861`),
     (`"reading":1999`, `"reading":2001`),
   )
-  with_tool(() => {
+  with_tool(day_file, () => {
     expect run_command("run day.json today", input: "water 1999\n").exit_code == 3
     saved = read_file("today/state.json") else panic("it was saved")
     expect saved.contains(from)
@@ -393,7 +389,7 @@ test "a saved day whose ledger can't be followed is refused" {
 }
 
 test "a day that ends at open_until is saved as it ended" {
-  with_tool(() => {
+  with_tool(day_file, () => {
     write_file("day.json", opening_now(file_open_until("14:30")))
     process = start_command("run day.json today")
     wait(29m)
@@ -419,7 +415,7 @@ test "a day whose lots have changed carries on from its original file, and from 
     ("withdraw Gate", "Gate", "gate"),
     ("plan", `"lots"`, `"open_until": "18:00", "lots"`),
   )
-  with_tool(() => {
+  with_tool(day_file, () => {
     expect run_command("run day.json today", input: "{line}\n").exit_code == 3
     write_file("other.json", day_file.replace(from, to))
     expect run_command("run other.json today").stderr.contains("a different day file")
@@ -446,7 +442,7 @@ const older_state = `{"mill":{"day":{"opens":30064860,"utc_offset":300,"limits":
   + `"held":[null,null,null,{"why":"drying_space","is_final":false}]}`
 
 test "a folder that an older program saved carries on, and its lots can be changed" {
-  with_tool(() => {
+  with_tool(day_file, () => {
     write_file("today/state.json", older_state)
     typed = "weigh Creek 170\nwithdraw Hollow\nlot New, geisha, 5, 13:00\n"
     first = run_command("run day.json today", input: typed)
@@ -458,7 +454,7 @@ test "a folder that an older program saved carries on, and its lots can be chang
 }
 
 test "a folder that an older program saved takes corrections, and keeps its shared tank unmixed" {
-  with_tool(() => {
+  with_tool(day_file, () => {
     write_file("today/state.json", older_state)
     first = run_command("run day.json today", input: "variety Gate, Java\nvariety Creek, Java\n")
     expect first.stdout.contains("Refused: that would put two varieties in one tank.")
@@ -468,7 +464,7 @@ test "a folder that an older program saved takes corrections, and keeps its shar
 }
 
 test "an open task is repeated with its lot's corrected variety" {
-  with_tool(() => {
+  with_tool(day_file, () => {
     process = start_day()
     process.type_text("variety Ridge, Typica\n")
     expect shown_after_power_cut(process, "Ridge is Typica")
@@ -477,7 +473,7 @@ test "an open task is repeated with its lot's corrected variety" {
 }
 
 test "whatever fails, each change to a lot that was acknowledged has been saved" {
-  with_tool(() => {
+  with_tool(day_file, () => {
     var told = ""
     typed = "withdraw Creek\nlot New, a, 5, 13:00\nweigh New 6\nwithdraw Gate\nrestore Creek\n"
       + "variety Hollow, Typica\n"

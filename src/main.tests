@@ -1,10 +1,7 @@
 // These tests run the real main on a simulated machine.
 import server/scenarios { CommandResult, run_command, write_file }
 import ./samples { edited, example_file }
-
-fn with_tool(scene: fn()) {
-  scenarios.run(main, autostart: false, files: [("day.json", example_file), ("bad", `{}`)], scene)
-}
+import ./transcripts { with_tool }
 
 test "plan shows the day" with scenarios {
   stdout = """
@@ -16,13 +13,14 @@ test "plan shows the day" with scenarios {
     Holding 300 kg of Hollow: not enough drying space.
 
     """
-  with_tool(() => {
+  with_tool(example_file, () => {
     expect run_command("plan day.json") == CommandResult { stdout }
   })
 }
 
 test "a day that can't be read exits with 2" with scenarios {
-  with_tool(() => {
+  with_tool(example_file, () => {
+    write_file("bad", `{}`)
     expect run_command("plan x")
       == CommandResult { exit_code: 2, stderr: "wetmill: x: no such file or folder\n" }
     expect run_command("plan bad")
@@ -31,8 +29,7 @@ test "a day that can't be read exits with 2" with scenarios {
 }
 
 test "limits that leave no time to wash in exit with 2" with scenarios {
-  with_tool(() => {
-    write_file("day.json", edited(example_file.utf8_lossy(), `"20h"`, `"16h30m"`))
+  with_tool(edited(example_file.utf8_lossy(), `"20h"`, `"16h30m"`), () => {
     reason = `"limits": ferment_at_most must be more than ferment_at_least plus spare`
     expect run_command("plan day.json")
       == CommandResult { exit_code: 2, stderr: "wetmill: day.json: {reason}\n" }
@@ -40,7 +37,7 @@ test "limits that leave no time to wash in exit with 2" with scenarios {
 }
 
 test "the record of a folder that isn't there exits with 2" with scenarios {
-  with_tool(() => {
+  with_tool(example_file, () => {
     expect run_command("record today")
       == CommandResult { exit_code: 2, stderr: "wetmill: today: no day is there\n" }
   })
@@ -50,14 +47,14 @@ const crew: [u8] = embed "../examples/crew.txt"
 const transcript: [u8] = embed "../examples/transcript.txt"
 
 test "the example day, on which the spring runs low" with scenarios {
-  with_tool(() => {
+  with_tool(example_file, () => {
     expect run_command("rehearse day.json", input: crew)
       == CommandResult { stdout: transcript.utf8_lossy() }
   })
 }
 
 test "a rehearsal whose input ends early shows the record so far, and exits with 3" with scenarios {
-  with_tool(() => {
+  with_tool(example_file, () => {
     result = run_command("rehearse day.json", input: concat(["at 14:00\nat 99:00\n", [0xff]]))
     expect result.exit_code == 3 and result.stdout.count("Not understood") == 2
     expect result.stdout.contains("Record so far, at Jan 06 14:00\n")

@@ -1,4 +1,4 @@
-import ./samples { example_day }
+import ./samples { UpTo9, example_day, load_of, pulp }
 
 const ridge = 0
 const creek = 1
@@ -8,15 +8,6 @@ const hollow = 3
 fn opened() -> Mill {
   day = example_day()
   Mill.new(day, day.opens)
-}
-
-fn load_of(tank: Size, portions: [(Size, Grams)]) -> Load {
-  Load { tank, portions: portions.map(((lot, grams)) => Portion { lot, grams }) }
-}
-
-fn Mill.pulp(edit self, load: Load) {
-  @start_pulping(load)
-  @confirm(@batches.size - 1, :pulp, @now)
 }
 
 test "a batch goes from the pulper to the beds, and takes its water on the way" {
@@ -47,7 +38,7 @@ test "a tank takes one variety, up to its size, and only when it's empty" {
   expect not mill.can_take(load_of(0, [(ridge, 1), (creek, 1)]))
   expect not mill.can_take(load_of(3, [(ridge, 1)])) and not mill.can_take(load_of(0, []))
 
-  mill.pulp(load_of(0, [(ridge, 1)]))
+  pulp(edit mill, [(ridge, 1)])
   expect not mill.can_take(load_of(0, [(gate, 1)]))
 }
 
@@ -55,8 +46,8 @@ test "a load can't have more of a lot than is left, or need more drying space" {
   var mill = opened()
   expect not mill.can_take(load_of(0, [(gate, 90_000), (gate, 1)]))
 
-  mill.pulp(load_of(0, [(ridge, 400_000)]))
-  mill.pulp(load_of(1, [(ridge, 262_500), (gate, 90_000)]))
+  pulp(edit mill, [(ridge, 400_000)])
+  pulp(edit mill, [(ridge, 262_500), (gate, 90_000)])
   var cramped = copy mill
   cramped.day.beds[1].grams = 352_500
   expect cramped.can_take(load_of(2, [(hollow, 200_000)]))
@@ -134,17 +125,16 @@ test "a clock that goes back changes nothing" {
   expect mill == opened()
 }
 
-type Few = Int where 0 <= it <= 9
-type Happening = reading(Few) | spring(Few) | ends(is_wash: Bool) | is_confirmed(is_wash: Bool)
+type Happening = reading(UpTo9) | spring(UpTo9) | ends(is_wash: Bool) | is_confirmed(is_wash: Bool)
 
 data Job { batch: Size, work: Work, litres: Int, ended: Minute? = none, is_confirmed: Bool = false }
 
 // The real reservoir is followed minute by minute, while a pulping and a washing are both open.
 test "however late the tasks are confirmed, the mill ends up with the water that's really there" (
-  happenings: [(Few, Happening); 8],
+  happenings: [(UpTo9, Happening); 8],
 ) {
   var mill = opened()
-  mill.pulp(load_of(0, [(ridge, 400_000)]))
+  pulp(edit mill, [(ridge, 400_000)])
   mill.advance_to(mill.now + 960)
   mill.start_washing(0)
   mill.start_pulping(load_of(1, [(gate, 90_000)]))
@@ -152,7 +142,7 @@ test "however late the tasks are confirmed, the mill ends up with the water that
   var jobs = [Job { batch: 1, work: :pulp, litres: 90 }, Job { batch: 0, work: :wash, litres: 800 }]
   var drops = 2000 * 60, spring = 120
   ending: [Happening] = [:ends(false), :ends(true), :is_confirmed(false), :is_confirmed(true)]
-  for (wait, happening) in happenings[..] + ending.map(each => (Few(0), each)) {
+  for (wait, happening) in happenings[..] + ending.map(each => (UpTo9(0), each)) {
     for _ in 0..=wait * 10 {
       mill.advance_to(mill.now + 1)
       drops = min(drops + spring, 2000 * 60)

@@ -1,5 +1,5 @@
 import ./day { Place }
-import ./samples { day_with }
+import ./samples { UpTo4, UpTo9, day_with, pulp }
 
 fn first_plan(day: Day) -> Plan { plan(Mill.new(day, 0)) }
 
@@ -142,22 +142,16 @@ test "a lot doesn't join a tank if that would take the first one past its limit 
   expect plan(Mill.new(day, 11)).lots_by_run() == [[0], [1]]
 }
 
-// Pulps part of a lot, as if the rest had then been held.
-fn Mill.begin_lot(edit self, lot: Size, grams: Grams) {
-  @start_pulping(Load { tank: @batches.size, portions: [Portion { lot, grams }] })
-  @confirm(@batches.size - 1, :pulp, @now)
-}
-
 test "the rest of a lot that has been begun goes before a lot that was picked earlier" {
   var day = day_with([("a", 100_000), ("b", 200_000)])
   day.lots[1].picked = 10
   var mill = Mill.new(day, 10)
-  mill.begin_lot(1, 100_000)
+  pulp(edit mill, [(1, 100_000)])
   expect plan(mill).lots_by_run() == [[1], [0]]
 
   day.beds = [Place { name: "B", grams: 299_999 }]
   mill = Mill.new(day, 10)
-  mill.begin_lot(1, 100_000)
+  pulp(edit mill, [(1, 100_000)])
   expect plan(mill).holds == [:drying_space, none]
 }
 
@@ -166,23 +160,21 @@ test "a new lot doesn't share a tank to get ahead of one that has been begun" {
   day.tanks.push(Place { name: "T4", grams: 250_000 })
   day.beds = [Place { name: "B", grams: 249_999 }]
   var mill = Mill.new(day, 0)
-  mill.begin_lot(0, 50_000)
-  mill.begin_lot(1, 50_000)
+  pulp(edit mill, [(0, 50_000)])
+  pulp(edit mill, [(1, 50_000)])
   expect plan(mill).holds == [none, none, :drying_space]
 }
 
 test "a begun lot that's held doesn't stop others from sharing a tank" {
   var mill = Mill.new(day_with([("a", 2_000_000), ("b", 1000), ("b", 1000)]), 0)
-  mill.begin_lot(0, 1000)
+  pulp(edit mill, [(0, 1000)])
   expect plan(mill).lots_by_run() == [[1, 2]]
 }
 
-type Few = Int where 0 <= it <= 4
-
 test "new lots never cost a begun one its place in the plan" (
-  lots: [(Few, Few, Bool); 5],
-  drying: Few,
-  litres: Few,
+  lots: [(UpTo4, UpTo4, Bool); 5],
+  drying: UpTo4,
+  litres: UpTo4,
 ) {
   var day = day_with(lots.map(((size, _, is_b)) => {
     (if is_b { "b" } else { "a" }, Grams(20_000 + size * 10_000))
@@ -196,8 +188,8 @@ test "new lots never cost a begun one its place in the plan" (
 
   var with_new = Mill.new(day, 5), alone = Mill.new(Day { ..day, lots: day.lots[..3] }, 5)
   for lot in 0..3 {
-    with_new.begin_lot(lot, 10_000)
-    alone.begin_lot(lot, 10_000)
+    pulp(edit with_new, [(lot, 10_000)])
+    pulp(edit alone, [(lot, 10_000)])
   }
 
   for lot, hold in plan(alone).holds {
@@ -205,15 +197,13 @@ test "new lots never cost a begun one its place in the plan" (
   }
 }
 
-type Digit = Int where 0 <= it <= 9
-
 // The example's mill with more tanks, ample beds and little water. Each lot is its own variety.
 fn low_water_day(
-  sizes: [Digit],
-  lots: [Digit],
-  litres: Digit,
-  spring: Digit,
-  pulp_within: Digit,
+  sizes: [UpTo9],
+  lots: [UpTo9],
+  litres: UpTo9,
+  spring: UpTo9,
+  pulp_within: UpTo9,
 ) -> Day {
   var day = day_with(lots.map(size => ("a", Grams(300_000 + size * 70_000))))
   for edit lot in day.lots { lot.variety = lot.name }
@@ -229,11 +219,11 @@ fn low_water_day(
 }
 
 test "a lot that fits the smaller tanks is never held because larger ones are listed" (
-  sizes: [Digit; 5],
-  size: Digit,
-  litres: Digit,
-  spring: Digit,
-  pulp_within: Digit,
+  sizes: [UpTo9; 5],
+  size: UpTo9,
+  litres: UpTo9,
+  spring: UpTo9,
+  pulp_within: UpTo9,
 ) {
   day = low_water_day(sizes, [size], litres, spring, pulp_within)
   is_planned = first_plan(day).holds == [none]
@@ -244,11 +234,11 @@ test "a lot that fits the smaller tanks is never held because larger ones are li
 }
 
 test "a lot takes the first try that fits, as if no size were skipped" (
-  sizes: [Digit; 4],
-  lots: [Digit; 3],
-  litres: Digit,
-  spring: Digit,
-  pulp_within: Digit,
+  sizes: [UpTo9; 4],
+  lots: [UpTo9; 3],
+  litres: UpTo9,
+  spring: UpTo9,
+  pulp_within: UpTo9,
 ) {
   day = low_water_day(sizes, lots, litres, spring, pulp_within)
   mill = Mill.new(day, 0)

@@ -1,7 +1,13 @@
-// Days that the tests share.
+// Days and helpers that the tests share.
 import ./day { Day, Lot }
 import ./day_file
+import ./mill { Load, Mill, Portion }
 import ./units { Grams }
+
+// Small numbers for generated tests, so that their values often meet.
+pub type UpTo4 = Int where 0 <= it <= 4
+pub type UpTo8 = Int where 0 <= it <= 8
+pub type UpTo9 = Int where 0 <= it <= 9
 
 pub const example_file: [u8] = embed "../examples/day.json"
 
@@ -44,4 +50,16 @@ pub fn edited(file: Str, from: Str, to: Str) -> Text {
 pub fn with_water(file: Str, litres: Int, spring: Int) -> Text {
   leveled = edited(file, `"litres": 1500`, "\"litres\": {litres}")
   edited(leveled, `"spring_litres_per_hour": 120`, "\"spring_litres_per_hour\": {spring}")
+}
+
+// Each portion is a lot's position and its grams.
+pub fn load_of(tank: Size, portions: [(Size, Grams)]) -> Load {
+  Load { tank, portions: portions.map(((lot, grams)) => Portion { lot, grams }) }
+}
+
+// Pulps a load and confirms it in the same minute, into the first tank that no batch has used.
+pub fn pulp(edit mill: Mill, portions: [(Size, Grams)]) {
+  next = mill.batches.size
+  mill.start_pulping(load_of(tank: next, portions: portions))
+  mill.confirm(next, :pulp, mill.now)
 }

@@ -1,5 +1,4 @@
-import ./mill { Load, Portion }
-import ./samples { example_day }
+import ./samples { example_day, pulp }
 import ./units { Grams, Litres }
 
 // Pulps a batch of each weight at the opening, and then changes the water. Each is ready at minute
@@ -8,11 +7,7 @@ fn fermenting(weights: [Grams], litres: Litres, spring: Litres) -> Mill {
   var day = example_day()
   day.lots[0].grams = 2_000_000
   var mill = Mill.new(day, 0)
-  for tank, grams in weights {
-    mill.start_pulping(Load { tank, portions: [Portion { lot: 0, grams }] })
-    mill.confirm(tank, :pulp, 0)
-  }
-
+  for grams in weights { pulp(edit mill, [(0, grams)]) }
   mill.set_water(litres)
   mill.set_spring(spring)
   mill
@@ -49,8 +44,7 @@ test "a batch that can't be saved gives way to one that can" {
 test "a batch that's just over its limit isn't made to wait for hours" {
   var mill = fermenting([200_000], 0, 20)
   mill.advance_to(1200)
-  mill.start_pulping(Load { tank: 1, portions: [Portion { lot: 0, grams: 195_000 }] })
-  mill.confirm(1, :pulp, 1200)
+  pulp(edit mill, [(0, 195_000)])
   mill.set_water(400)
 
   // The first is 15 minutes over. If it gave way, it would be 20 hours over.

@@ -1,3 +1,5 @@
+import ./samples { UpTo8 }
+
 fn forecast(capacity: Litres, litres: Litres, spring: Litres) -> Forecast {
   Forecast.new(0, Reservoir { capacity, drops: litres * 60, spring })
 }
@@ -35,8 +37,6 @@ test "the reservoir stays between empty and full" {
   expect reservoir.drops == 0
 }
 
-type Few = Int where 0 <= it <= 8
-
 // Follows the reservoir minute by minute, as the mill will once the tasks are confirmed. A draw
 // that starts before minute 0 is under way.
 fn is_supplied(take reservoir: Reservoir, draws: [Draw]) -> Bool {
@@ -57,11 +57,11 @@ fn is_supplied(take reservoir: Reservoir, draws: [Draw]) -> Bool {
 }
 
 test "finds the same start as trying every minute" (
-  litres: Few,
-  room: Few,
-  spring: Few,
-  under_way: [(Few, Few); 2],
-  wishes: [(Few, Few, Few); 5],
+  litres: UpTo8,
+  room: UpTo8,
+  spring: UpTo8,
+  under_way: [(UpTo8, UpTo8); 2],
+  wishes: [(UpTo8, UpTo8, UpTo8); 5],
 ) {
   var water = forecast(litres + room, litres, spring * 7)
   var draws = under_way.map(((left, wanted)) => Draw { start: -1, end: left * 4, litres: wanted })

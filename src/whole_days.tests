@@ -5,24 +5,23 @@ import ./day { Day, Limits, Lot, Machine, Place, Supply }
 import ./mill { Work }
 import ./planner
 import ./record
+import ./samples { UpTo9 }
 import ./units { Grams, length, weight }
 import ./washing
 import ./worker { Worker }
 
-type Few = Int where 0 <= it <= 9
-
 data Sketch {
-  lots: [(Few, Few, Bool); 5],
-  tanks: [Few; 3],
-  drying: Few,
-  litres: Few,
-  room: Few,
-  spring: Few,
-  pulper_thirst: Few,
-  washer_thirst: Few,
-  pulp_within: Few,
-  shortest: Few,
-  window: Few,
+  lots: [(UpTo9, UpTo9, Bool); 5],
+  tanks: [UpTo9; 3],
+  drying: UpTo9,
+  litres: UpTo9,
+  room: UpTo9,
+  spring: UpTo9,
+  pulper_thirst: UpTo9,
+  washer_thirst: UpTo9,
+  pulp_within: UpTo9,
+  shortest: UpTo9,
+  window: UpTo9,
 }
 
 fn Sketch.day(self) -> Day {
@@ -338,7 +337,7 @@ test "with a punctual crew and a steady spring, no lot is left half done or ferm
   }
 }
 
-test "power cuts change nothing in the day's record" (sketch: Sketch, waits: [Few; 8]) {
+test "power cuts change nothing in the day's record" (sketch: Sketch, waits: [UpTo9; 8]) {
   var steady = Farm.new(sketch.day())
   steady.follow(steady.worker.begin(0))
   var cut = copy steady
@@ -353,7 +352,7 @@ test "power cuts change nothing in the day's record" (sketch: Sketch, waits: [Fe
   expect cut.finish() == steady.finish() and record.text(cut.worker) == record.text(steady.worker)
 }
 
-type Mishap = leak_to(Few) | spring_of(Few) | delay_of(Delay) | power_cut
+type Mishap = leak_to(UpTo9) | spring_of(UpTo9) | delay_of(Delay) | power_cut
 type Delay = Int where -3 <= it <= 30
 
 fn Farm.suffer(edit self, mishap: Mishap) {
@@ -373,7 +372,7 @@ fn Farm.suffer(edit self, mishap: Mishap) {
 
 test "whatever goes wrong, every task can be done and the record is true" (
   sketch: Sketch,
-  mishaps: [(Few, Mishap); 6],
+  mishaps: [(UpTo9, Mishap); 6],
 ) {
   var farm = Farm.new(sketch.day())
   farm.follow(farm.worker.begin(0))
@@ -388,10 +387,10 @@ test "whatever goes wrong, every task can be done and the record is true" (
 }
 
 type News =
-  | arrives(size: Few, picked: Few, is_geisha: Bool)
-  | weighs(lot: Few, size: Few)
-  | corrected(lot: Few, is_geisha: Bool)
-  | withdrawn(lot: Few, is_withdrawn: Bool)
+  | arrives(size: UpTo9, picked: UpTo9, is_geisha: Bool)
+  | weighs(lot: UpTo9, size: UpTo9)
+  | corrected(lot: UpTo9, is_geisha: Bool)
+  | withdrawn(lot: UpTo9, is_withdrawn: Bool)
   | mishap(Mishap)
 
 // The crew expects a refusal just when its own books call for one, and then nothing changes.
@@ -448,7 +447,7 @@ fn Farm.tell(edit self, news: News) {
 
 test "however the lots change, every task can be done and the record is true" (
   sketch: Sketch,
-  day_of_news: [(Few, News); 12],
+  day_of_news: [(UpTo9, News); 12],
 ) {
   day = Day { ..sketch.day(), open_until: 120 }
   var farm = Farm.new(day)
