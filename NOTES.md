@@ -15,14 +15,10 @@ These are the ones that neither SPEC.md nor README.md gives.
 ### The day
 - Time goes in whole minutes, and the seconds of a typed time are dropped. A task's minutes and litres are rounded up.
 - To keep the arithmetic exact, a weight is at most a million tonnes, a volume a billion litres, a machine's use of water a million litres a tonne, and a timing limit 30 days. A typed weight beyond that, or a picking some 7,500 years off, isn't understood.
-- Each day starts with empty tanks and beds, so the farmer leaves yesterday's full tanks out of today's file.
-- Varieties are the same only if they're spelled exactly alike.
 - Two lots, tanks or beds can't have names that differ only in case.
 - The day ends when any `open_until` has come, every batch is spread, and every lot has been pulped, is withdrawn or has reached its limit for pulping. So withdrawing the last lot, or weighing it down to nothing, may end the day at once.
-- A day that's first run after every lot's limit for pulping is saved as finished, with each lot left as past that limit.
 
 ### Planning
-- A lot that never gets water or space waits until its limit for pulping, and is then left unpulped.
 - A held lot doesn't block later ones, and no drying space is kept for it, even if it has been begun.
 - A portion goes to the empty tank that takes the most of it, and of those the smallest. If a lot's rest won't all fit that way, it's tried without the largest size of tank, then without the next too, and so on. The first try that fits is taken, so a lot may still be held that another arrangement would fit. It's held for water if some try would fit with enough.
 - No batch is larger than one reservoir can pulp or wash, or than can be washed between the two limits on fermentation.

@@ -94,3 +94,13 @@ wait "$worker" || code=$?
 expect_text moving_err 'wetmill: '
 if grep 'Batch 2 was pulped' moving; then exit 1; fi
 cmp named/state.json second_day
+
+# The README's example of a real day starts pulping, whatever the date and the time zone.
+mkdir tmp
+ln -s "$PROGRAM" tmp/main
+ln -s "$examples" examples
+sed -n '/^    day=/,/^$/p' "$examples/../README.md" > example.sh
+for zone in EAST-14 WEST+11; do
+  expect_exit 3 env TZ="$zone" sh example.sh < /dev/null
+  expect_text out 'PULP 400 kg of Ridge (Caturra) into T1'
+done
